@@ -1,0 +1,69 @@
+// These tests run the real main on a simulated network, disk and clock.
+import tasks
+import server/scenarios { checkpoint, power_loss, send_sigterm, start, write_bytes }
+
+with scenarios
+
+fn with_server(scenario: fn()) {
+  scenarios.run(main, settings: ["--listen", "127.0.0.1:8090"], scenario)
+}
+
+// Sends a line on the named connection, which stays open, and returns what arrives.
+fn send(connection: Str, line: Str) -> Text {
+  write_bytes(connection, "{line}\n", 1s).bytes().utf8_lossy()
+}
+
+// Joins on a connection of the same name, and returns the line that resumes the game.
+fn join(name: Str) -> Text {
+  reply = send(name, "join {name}")
+  rest = reply.cut_text("later, type: ").1 else panic("couldn't join")
+  rest.cut('\n').0
+}
+
+test "a trader's key works after a power failure, and nobody else's does" {
+  with_server(() => {
+    resume_ann = join("ann")
+    resume_bob = join("bob")
+    power_loss()
+    start([])
+
+    theft = write_bytes("thief", "{resume_bob.replace("bob", "ann")}\n", 1s)
+    expect theft.bytes().ends_with("! That name and key don't match.\n") and theft.is_closed()
+    expect send("later", resume_ann).contains("Welcome back, ann.")
+  })
+}
+
+test "a bad name can be corrected" {
+  with_server(() => {
+    for name in ["a", "f4", "abcdefghijklm", "zoé"] {
+      expect send("ann", "join {name}").ends_with("! A name is 2 to 12 letters, from a to z.\n")
+    }
+
+    expect send("ann", "JOIN Ann\r").starts_with("Welcome, ann.")
+  })
+}
+
+test "when several players ask for a name at once, one gets it" {
+  with_server(() => {
+    replies = simulate(only: [], () => tasks.map_index(3, i => send("client-{i}", "join ann")))
+    expect replies.count(reply => reply.contains("Welcome, ann.")) == 1
+    expect replies.count(reply => reply.contains("! That name is taken.")) == 2
+  })
+}
+
+test "a stranger's protocol closes the connection, and its later lines aren't run" {
+  with_server(() => {
+    expect write_bytes("stranger", "EHLO there\njoin ann\n", 1s).is_closed()
+    expect send("ann", "join ann").contains("Welcome, ann.")
+  })
+}
+
+test "a shutdown doesn't wait for an idle player" {
+  with_server(() => {
+    _ = join("ann")
+    since = checkpoint()
+    send_sigterm()
+    expect since.exit_codes() == [0]
+    expect checkpoint().at - since.at < 1000
+  })
+}
