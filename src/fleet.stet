@@ -1,10 +1,12 @@
 // Every hull on the lake. Only this module can change one, so other code proposes what should
 // happen, and the rules here decide.
 import server/store
+import ./clock { Turn }
 import ./goods { Good, Price }
 import ./hulls { Hull }
+import ./lake { Square }
 
-pub type Fleet { pub readonly hulls: Map<Text, Hull> = Map() }
+pub type Fleet { pub readonly now: Turn = 0, pub readonly hulls: Map<Text, Hull> = Map() }
   // No canoe is ever overloaded.
   claim every _, hull in @hulls { hull.cargo.kilos() <= hull.kind.max_kilos }
 
@@ -19,6 +21,18 @@ pub fn Fleet.launch(edit self, name: Str, take hull: Hull) {
 }
 
 pub fn Fleet.haul_out(edit self, name: Str) { @hulls.retain((other, _) => other != name) }
+
+// ## Time
+
+// Moves each hull to the square that it wishes to be on at the next turn.
+pub fn Fleet.advance(edit self, wishes: Map<Text, Square>) {
+  require @now < clock.dusk
+
+  for name, edit hull in @hulls { hull.square = wishes[name] }
+  @now += 1
+}
+
+pub fn Fleet.begin_day(edit self) { @now = 0 }
 
 // ## Trading
 

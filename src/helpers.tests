@@ -1,15 +1,18 @@
+import ./days
 import ./fleet { Fleet }
 import ./goods { Baskets, Cargo }
 import ./hulls { Hull }
 import ./lake { Square }
+import ./news { News }
+import ./town { Town }
 
 pub fn at(label: Str) -> Square { lake.parse_square(label) else panic("that's not a square") }
 
 // Each trader is given by a name, a square and baskets of fish, and has 20 cowries.
-pub fn fleet_of(traders: [(Str, Str, Baskets)]) -> Fleet {
-  var fleet = Fleet()
+pub fn town_of(traders: [(Str, Str, Baskets)]) -> Town {
+  var town = days.found_town()
   for (name, label, fish) in traders {
-    fleet.launch(name, Hull {
+    town.fleet.launch(name, Hull {
       kind: :trader,
       square: at(label),
       cargo: Cargo { fish },
@@ -17,5 +20,23 @@ pub fn fleet_of(traders: [(Str, Str, Baskets)]) -> Fleet {
     })
   }
 
+  town
+}
+
+pub fn fleet_of(traders: [(Str, Str, Baskets)]) -> Fleet {
+  var fleet = town_of(traders).fleet
+  for landing in lake.Landing.all { fleet.haul_out(landing.name) }
   fleet
+}
+
+pub fn play(edit town: Town, turns: Int) -> News {
+  var news = News {}
+  for _ in 0..turns { days.play_turn(edit town, edit news) }
+  news
+}
+
+pub fn square_of(town: Town, name: Str) -> Text { lake.label(town.fleet.hulls[name].square) }
+
+pub fn heard_by(news: News, name: Str) -> List<Text> {
+  news.notices.filter(notice => notice.is_for(name)).map(notice => notice.text)
 }

@@ -1,0 +1,55 @@
+// Steers each canoe, or leaves it to the current.
+import ./hulls { Hull }
+import ./lake { Direction, Square }
+import ./news { News }
+import ./refusal { Refusal }
+import ./routes
+import ./town { Town }
+
+// Where a canoe should stop to visit a square: on it if it's water, or on a landing's nearest side.
+pub fn berth(canoe: Hull, target: Square) -> Square? {
+  if lake.is_water(target) { return target }
+  if lake.terrain(target) is :reeds { return none }
+  sides =
+    Direction.all.filter_map(way => lake.neighbor(target, way)).filter(side => lake.is_water(side))
+  sides.min_by(side => canoe.turns_to(side))
+}
+
+// `place` is a square, or the name of a hull. Returns the square that the canoe is heading for.
+pub fn set_course(edit town: Town, name: Str, place: Str) -> Square {
+  target = lake.parse_square(place)
+    else town.fleet.hulls.get(place)?.square
+    else fail Refusal("There's no square, landing or canoe called {place}.")
+  goal =
+    berth(town.fleet.hulls[name], target) else fail Refusal("{lake.label(target)} is all reeds.")
+  town.helms[name] = :paddling(goal)
+  goal
+}
+
+// Where a hull would be after this turn, if left to its helm.
+fn next_square(town: Town, name: Str) -> Square {
+  hull = town.fleet.hulls[name]
+  if town.helms.get(name) is some(:paddling(goal)) {
+    return routes.toward(hull.pace(), hull.square, goal)
+  }
+
+  :current(flow) = lake.terrain(hull.square) else return hull.square
+  if lake.neighbor(hull.square, flow) is some(next) and lake.is_water(next) {
+    next
+  } else {
+    hull.square
+  }
+}
+
+// Moves every canoe, and the clock, on by one turn.
+pub fn advance(edit town: Town, edit news: News) {
+  wishes = Map.of(town.fleet.hulls.keys(), name => (name, next_square(town, name)))
+  town.fleet.advance(wishes)
+
+  for name, hull in town.fleet.hulls {
+    if town.helms.get(name) == :paddling(hull.square) {
+      town.helms.swap_remove(name)
+      news.tell(name, "You reach {lake.label(hull.square)}.")
+    }
+  }
+}
