@@ -1,6 +1,6 @@
 // The market day runs from 06:00 to 18:00, in turns of five minutes.
 
-const minutes_per_turn = 5
+pub const minutes_per_turn = 5
 const opening_hour = 6
 
 pub const dusk = 144

@@ -39,6 +39,7 @@ test "a bad name can be corrected" {
       expect send("ann", "join {name}").ends_with("! A name is 2 to 12 letters, from a to z.\n")
     }
 
+    expect send("ann", "join kitchen") == "! That name is taken.\n"
     expect send("ann", "JOIN Ann\r").starts_with("Welcome, ann.")
   })
 }
@@ -65,5 +66,14 @@ test "a shutdown doesn't wait for an idle player" {
     send_sigterm()
     expect since.exit_codes() == [0]
     expect checkpoint().at - since.at < 1000
+  })
+}
+
+test "a typo doesn't end the game, but quit does" {
+  with_server(() => {
+    _ = join("ann")
+    expect send("ann", "og acadja") == "! There's no such command. Try `help`.\n"
+    expect send("ann", "go acadja") == "You paddle for C2, 10 minutes away.\n"
+    expect write_bytes("ann", "quit\n", 1s).is_closed()
   })
 }

@@ -5,6 +5,7 @@ import net
 import server/listener
 import server/rate
 import server/rules
+import ./protocol
 import ./refusal { Refusal }
 import ./state { database, State }
 
@@ -20,7 +21,29 @@ pub const options: listener.Options = listener.Options { shutdown_timeout: 4s }
 
 pub fn handle_connection(edit connection: listener.Connection) {
   connection.send("{greeting}\n")
-  _ = sign_in(edit connection)
+  name = sign_in(edit connection) else return
+  connection.send("{database.state().show(name, :look)}\nType `help` to learn how to play.\n")
+  play(edit connection, name)
+}
+
+fn play(edit connection: listener.Connection, name: Str) {
+  connection.idle_timeout = 30m
+  loop {
+    connection.mark_idle()
+    line = connection.read_line(max_line_size)
+    reply = (respond(name, line) catch refusal { "! {refusal.reason}" })
+      else return connection.send("Goodbye.\n")
+    connection.send("{reply}\n")
+  }
+}
+
+// Returns none if the player is leaving.
+fn respond(name: Str, line: [u8]) -> Text? {
+  match protocol.parse(line) {
+    :view(view) => database.state().show(name, view)
+    :action(action) => change(state => state.perform(name, action))
+    :quit => none
+  }
 }
 
 // Returns the player's name, or none if the connection should be closed.

@@ -1,0 +1,103 @@
+// What a player sees of the town.
+import unicode
+import ./clock
+import ./goods { Cargo, Good }
+import ./hulls { Kind }
+import ./lake { Square }
+import ./protocol
+import ./town { Town }
+
+fn columns(rows: [List<Text>]) -> Text {
+  unicode.format_table(rows, []).lines().map(line => "  {line}").join("\n")
+}
+
+pub fn help() -> Text { "Commands:\n{columns(protocol.usages())}" }
+
+// ## The canoe
+
+fn cargo_text(cargo: Cargo) -> Text {
+  aboard = Good.all.filter(good => cargo.count(good) > 0)
+  if aboard.is_empty() { return "nothing" }
+  aboard.map(good => "{cargo.count(good)} {good.name}").join(", ")
+}
+
+fn helm_text(town: Town, name: Str) -> Text {
+  match town.helms.get(name) {
+    some(:paddling(goal)) => "paddling for {lake.label(goal)}"
+    none => if lake.terrain(town.fleet.hulls[name].square) is :current(_) {
+      "drifting"
+    } else {
+      "resting"
+    }
+  }
+}
+
+pub fn look(town: Town, name: Str) -> Text {
+  canoe = town.fleet.hulls[name]
+  time = "Day {town.day}, {clock.label(town.fleet.now)}"
+  load = "{canoe.cargo.kilos()} of {canoe.kind.max_kilos} kg, {canoe.pace().name}"
+  var lines: List<Text> = [
+    "{time}. You're at {lake.label(canoe.square)}, {helm_text(town, name)}.",
+    "You have {canoe.cowries} cowries, and carry {cargo_text(canoe.cargo)} ({load}).",
+  ]
+
+  alongside = town.fleet.hulls.keys()
+    .filter(other => other != name and canoe.touches(town.fleet.hulls[other]))
+  if not alongside.is_empty() { lines.push("Alongside: {alongside.join(", ")}.") }
+
+  lines.join("\n")
+}
+
+// ## The map
+
+const legend: [Str; lake.height] = [
+  "",
+  "@ you",
+  "a a canoe, by its initial",
+  "+ several canoes",
+  "A a landing, by its initial",
+  "> the current",
+  `" hyacinth, which is slow`,
+  "# reeds",
+  "",
+  "",
+  "",
+]
+
+fn symbol_for(town: Town, name: Str, square: Square) -> u8 {
+  if not lake.is_water(square) { return lake.symbol(square) }
+  if town.fleet.hulls[name].square == square { return '@' }
+  match town.fleet.hulls.filter_map((other, hull) => if hull.square == square {
+    other[0]
+  } else {
+    none
+  }) {
+    [] => lake.symbol(square)
+    [initial] => initial
+    else => '+'
+  }
+}
+
+pub fn map(town: Town, name: Str) -> Text {
+  var text = "   "
+  for column in 0..lake.width { text.add(" {Char('A' + u8(column))}") }
+
+  for row, note in legend {
+    text.add("\n{"{row + 1}".pad_start(2)} ")
+    for column in 0..lake.width {
+      text.add(" {Char(symbol_for(town, name, row * lake.width + column))}")
+    }
+
+    if note != "" { text.add("    {note}") }
+  }
+
+  for kind in Kind.all {
+    places = town.fleet.hulls.filter_map((other, hull) => {
+      if hull.kind == kind { "{other} {lake.label(hull.square)}" } else { none }
+    })
+
+    for some_places in places.chunks(5) { text.add("\n{kind.name}s: {some_places.join(", ")}") }
+  }
+
+  text
+}
