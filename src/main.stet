@@ -1,4 +1,4 @@
-// market --listen HOST:PORT [--data DIR]
+// market --listen HOST:PORT [--data DIR] [--turn 5s]
 //
 // Market on the Water, a trading game that's played over TCP, a line at a time.
 import cli
@@ -7,12 +7,17 @@ import system
 import tasks
 import server/listener
 import server/saved_state
+import ./presence { Connections, Presence }
 import ./state { database }
 import ./talk
+import ./ticker
+
+type TurnLength = Duration where it >= 1ms
 
 data Options is cli.Cli {
-  listen: net.Address,  // where players connect
-  data: cli.File?,      // the folder that the town is saved in (data by default)
+  listen: net.Address,    // where players connect
+  data: cli.File?,        // the folder that the town is saved in (data by default)
+  turn: TurnLength = 5s,  // the real time that five minutes on the lake take
 }
 
 fn serve(options: Options) {
@@ -23,6 +28,7 @@ fn serve(options: Options) {
     port => Console.line("listening on {options.listen.line_with_port(port)}"),
     connection => talk.handle_connection(edit connection),
     talk.send_goodbye,
+    background: () => ticker.run(options.turn),
   )
   if not has_listened { tasks.quit(1) }
 }
@@ -31,5 +37,7 @@ fn main() {
   system.private_file_modes()
   options = cli.read<Options>("market")
   folder: Path = options.data?.path() else "data"
-  with saved_state.Store = database.open_in(folder) { database.upkeep().run(() => serve(options)) }
+  with saved_state.Store = database.open_in(folder), Presence = Connections() {
+    database.upkeep().run(() => serve(options))
+  }
 }

@@ -1,6 +1,6 @@
 // These tests run the real main on a simulated network, disk and clock.
 import tasks
-import server/scenarios { checkpoint, power_loss, send_sigterm, start, write_bytes }
+import server/scenarios { checkpoint, close, power_loss, send_sigterm, start, wait, write_bytes }
 
 with scenarios
 
@@ -12,6 +12,8 @@ fn with_server(scenario: fn()) {
 fn send(connection: Str, line: Str) -> Text {
   write_bytes(connection, "{line}\n", 1s).bytes().utf8_lossy()
 }
+
+fn receive(connection: Str) -> Text { write_bytes(connection, "", 1s).bytes().utf8_lossy() }
 
 // Joins on a connection of the same name, and returns the line that resumes the game.
 fn join(name: Str) -> Text {
@@ -75,5 +77,37 @@ test "a typo doesn't end the game, but quit does" {
     expect send("ann", "og acadja") == "! There's no such command. Try `help`.\n"
     expect send("ann", "go acadja") == "You paddle for C2, 10 minutes away.\n"
     expect write_bytes("ann", "quit\n", 1s).is_closed()
+  })
+}
+
+test "news reaches those it's for, without their asking" {
+  with_server(() => {
+    _ = join("ann")
+    _ = join("bob")
+    expect receive("ann") == "* 06:00 bob pushes off at I2.\n"
+
+    _ = send("ann", "go acadja")
+    wait(10s)
+    expect receive("ann").contains("* 06:10 You reach C2.\n")
+    expect not receive("bob").contains("You reach")
+  })
+}
+
+test "the clock stands still while nobody is connected" {
+  with_server(() => {
+    resume_ann = join("ann")
+    wait(10s)
+    close("ann")
+    wait(2m)
+    expect send("later", resume_ann).contains("Day 1, 06:10.")
+  })
+}
+
+test "a flood of lines is slowed down, but all are answered" {
+  with_server(() => {
+    _ = join("ann")
+    at_once = send("ann", "look\n".repeat(59)).count("Day 1")
+    wait(10s)
+    expect at_once < 50 and at_once + receive("ann").count("Day 1") == 60
   })
 }

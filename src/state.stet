@@ -7,12 +7,17 @@ import ./days
 import ./hulls { Hull }
 import ./lake { Landing }
 import ./news { News }
+import ./noticeboard { Noticeboard }
 import ./protocol { Action, View }
 import ./refusal { Refusal }
 import ./town { Town }
 import ./views
 
 const max_accounts = 100_000
+const max_traders_afloat = 100
+
+// How long a canoe stays on the lake after its player has disconnected.
+const turns_of_grace = 12
 
 const new_canoe = Hull {
   kind: :trader,
@@ -20,11 +25,14 @@ const new_canoe = Hull {
   cowries: 60,
 }
 
-data Account { key_hash: [u8; 32] }
+// A trader's canoe is either in the town's fleet, or `ashore` here.
+data Account { key_hash: [u8; 32], ashore: Hull? = none }
 
 pub type State {
   pub readonly town: Town = days.found_town(),
   accounts: store.Table<Text, Account> = store.Table(max_rows: max_accounts),
+  turns_absent: Map<Text, Int> = Map(),
+  pub readonly noticeboard: Noticeboard = Noticeboard(),
 }
 
 pub State is store.Tables
@@ -53,8 +61,28 @@ pub fn State.join(edit self, name: Str, key: Str) {
   }
 
   if @accounts.size() >= max_accounts { fail Refusal("The town has no room for new traders.") }
+  @launch(name, new_canoe)
   @accounts.insert(name, Account { key_hash: sha256.sha256(key) })
-  @town.fleet.launch(name, new_canoe)
+}
+
+// Puts a returning trader's canoe back on the lake, if it was hauled out.
+pub fn State.resume(edit self, name: Str) {
+  account = @accounts.get(name) else panic("the key was checked")
+  @turns_absent.swap_remove(name)
+  @launch(name, account.ashore else return)
+  @accounts.put(name, Account { ..account, ashore: none })
+}
+
+fn State.launch(edit self, name: Str, canoe: Hull) {
+  if @town.traders().size >= max_traders_afloat {
+    fail Refusal("The lake is full. Try again later.")
+  }
+
+  @town.fleet.launch(name, canoe)
+
+  var news = News {}
+  news.announce("{name} pushes off at {lake.label(canoe.square)}.")
+  @publish(news)
 }
 
 pub fn State.is_key_of(self, name: Str, key: Str) -> Bool {
@@ -74,5 +102,31 @@ pub fn State.show(self, name: Str, view: View) -> Text {
 
 pub fn State.perform(edit self, name: Str, action: Action) -> Text {
   var news = News {}
-  actions.perform(edit @town, edit news, name, action)
+  reply = actions.perform(edit @town, edit news, name, action)
+  @publish(news)
+  reply
+}
+
+pub fn State.play_turn(edit self, connected: Set<Text>) {
+  var news = News {}
+  days.play_turn(edit @town, edit news)
+  @haul_out_absentees(edit news, connected)
+  @publish(news)
+}
+
+fn State.haul_out_absentees(edit self, edit news: News, connected: Set<Text>) {
+  for name in @town.traders() {
+    if connected.has(name) { continue }
+    @turns_absent.increment(name)
+    if @turns_absent[name] < turns_of_grace { continue }
+
+    @turns_absent.swap_remove(name)
+    edit account = @accounts.get_to_edit(name) else panic("every trader has an account")
+    account.ashore = @town.haul_out(name)
+    news.announce("{name} has left the lake.")
+  }
+}
+
+fn State.publish(edit self, news: News) {
+  for notice in news.notices { @noticeboard.post(@town.fleet.now, notice) }
 }

@@ -2,15 +2,18 @@
 import codec
 import error
 import net
+import tasks
 import server/listener
 import server/rate
 import server/rules
+import ./presence { Player }
 import ./protocol
 import ./refusal { Refusal }
 import ./state { database, State }
 
 const max_line_size = 256
 const joins_per_address = rate.Rate { name: "joins", n: 200, per: 1h }
+const lines_per_player = rate.Rate { name: "lines", n: 5, burst: 40 }
 
 const greeting = """
   Market on the Water
@@ -21,19 +24,39 @@ pub const options: listener.Options = listener.Options { shutdown_timeout: 4s }
 
 pub fn handle_connection(edit connection: listener.Connection) {
   connection.send("{greeting}\n")
-  name = sign_in(edit connection) else return
-  connection.send("{database.state().show(name, :look)}\nType `help` to learn how to play.\n")
-  play(edit connection, name)
+  player = sign_in(edit connection) else return
+  play(edit connection, player.name)
 }
 
 fn play(edit connection: listener.Connection, name: Str) {
+  var first_unread = database.state().noticeboard.next_number
+  connection.send("{database.state().show(name, :look)}\nType `help` to learn how to play.\n")
   connection.idle_timeout = 30m
   loop {
+    connection.send(take_notices(name, edit first_unread))
+    watch = database.watch(state => state.noticeboard.next_number > first_unread) catch _ {
+      fail listener.EndReason.aborted
+    }
+
     connection.mark_idle()
-    line = connection.read_line(max_line_size)
+    line = connection.read_line_or(max_line_size, watch.key, () => watch.is_due()) else continue
+    slow_down(edit connection, name)
     reply = (respond(name, line) catch refusal { "! {refusal.reason}" })
       else return connection.send("Goodbye.\n")
     connection.send("{reply}\n")
+  }
+}
+
+fn take_notices(name: Str, edit first_unread: Int) -> Text {
+  saved = database.state()
+  saved.noticeboard.read_from(replace(edit first_unread, saved.noticeboard.next_number), name)
+}
+
+// Holds back a player who sends lines faster than anyone could type them.
+fn slow_down(edit connection: listener.Connection, name: Str) {
+  while not rate.spend(lines_per_player, name, 1) {
+    connection.flush()
+    if tasks.sleep(200ms) is not :woke { fail listener.EndReason.draining }
   }
 }
 
@@ -46,21 +69,21 @@ fn respond(name: Str, line: [u8]) -> Text? {
   }
 }
 
-// Returns the player's name, or none if the connection should be closed.
-fn sign_in(edit connection: listener.Connection) -> Text? {
+// Returns none if the connection should be closed.
+fn sign_in(edit connection: listener.Connection) -> Player? {
   loop {
     connection.mark_idle()
     line = connection.read_line(max_line_size).utf8_lossy().lower_ascii()
     match line.words().list() {
       [] | ["help"] => connection.send("{greeting}\n")
       ["join", name] => {
-        key = join(name, connection.source()) catch refusal {
+        (player, key) = join(name, connection.source()) catch refusal {
           connection.send("! {refusal.reason}\n")
           continue
         }
 
         connection.send("Welcome, {name}. To come back later, type: resume {name} {key}\n")
-        return name
+        return player
       }
       ["resume", name, key] => {
         if not database.state().is_key_of(name, key) {
@@ -68,8 +91,15 @@ fn sign_in(edit connection: listener.Connection) -> Text? {
           return none
         }
 
+        slow_down(edit connection, name)
+        player = presence.enter(name)
+        change(state => state.resume(name)) catch refusal {
+          connection.send("! {refusal.reason}\n")
+          return none
+        }
+
         connection.send("Welcome back, {name}.\n")
-        return name
+        return player
       }
       // The client may be speaking another protocol, so its later lines mustn't run as commands.
       else => {
@@ -80,15 +110,15 @@ fn sign_in(edit connection: listener.Connection) -> Text? {
   }
 }
 
-// Returns the new trader's key.
-fn join(name: Str, address: u64) -> Text {
+// Returns the new player, and their key.
+fn join(name: Str, address: u64) -> (Player, Text) {
   if not rate.spend(joins_per_address, "{address}", 1) {
     fail Refusal("Too many traders have joined from your address. Try again later.")
   }
 
   key = codec.hex(Random.bytes(16))
   change(state => state.join(name, key))
-  key
+  (presence.enter(name), key)
 }
 
 // Runs `apply` on a draft of the State, which is saved unless it fails.

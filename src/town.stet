@@ -16,3 +16,15 @@ pub data Town {
 pub fn Town.find(self, name: Str) -> Hull {
   @fleet.hulls.get(name) else fail Refusal("There's nobody called {name} on the lake.")
 }
+
+pub fn Town.traders(self) -> List<Text> {
+  @fleet.hulls.keys().filter(name => @fleet.hulls[name].kind is :trader)
+}
+
+// Takes a hull off the lake, along with everything that refers to it.
+pub fn Town.haul_out(edit self, name: Str) -> Hull {
+  hull = @fleet.hulls[name]
+  @fleet.haul_out(name)
+  @helms.swap_remove(name)
+  hull
+}

@@ -1,0 +1,45 @@
+import ./helpers { square_of }
+
+fn State.play_without_anyone(edit self, turns: Int) {
+  for _ in 0..turns { @play_turn(Set()) }
+}
+
+test "an absent trader's canoe is hauled out after an hour, and comes back as it was" {
+  var state = State {}
+  state.join("ann", "key")
+  _ = state.perform("ann", :go("acadja"))
+  state.play_without_anyone(11)
+  canoe = state.town.fleet.hulls["ann"]
+
+  state.play_without_anyone(1)
+  expect not state.town.fleet.hulls.has("ann")
+
+  state.resume("ann")
+  expect state.town.fleet.hulls["ann"] == canoe and square_of(state.town, "ann") == "C2"
+}
+
+test "a full lake takes nobody else until someone leaves" {
+  var state = State {}
+  state.join("ann", "key")
+  state.play_without_anyone(12)
+  for i in 0..max_traders_afloat {
+    state.join("{Char('a' + u8(i / 10))}{Char('a' + u8(i % 10))}", "key")
+  }
+
+  expect state.resume("ann") fails Refusal { .. }
+  expect state.join("bob", "key") fails Refusal { .. }
+  state.resume("aa")
+
+  state.play_without_anyone(12)
+  state.resume("ann")
+}
+
+test "the store refuses a change that gives away a name" {
+  var before = State {}
+  before.join("ann", "key")
+
+  var after = copy before, tx = saved_state.fake_tx("", Moment.epoch())
+  after.accounts.put("ann", Account { key_hash: sha256.sha256("thief") })
+  saved_state.run_rules(before, after, edit tx)
+  expect tx.broken_rule is not none
+}
