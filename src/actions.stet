@@ -1,18 +1,37 @@
 // Carries out a player's action. The caller discards the town and the news if it's refused.
 import ./clock
 import ./lake
+import ./market
 import ./news { News }
+import ./offers { Offer }
 import ./paddling
-import ./protocol { Action }
+import ./protocol { Action, Order }
 import ./town { Town }
 
 // Returns the reply.
-pub fn perform(edit town: Town, edit _news: News, name: Str, action: Action) -> Text {
+pub fn perform(edit town: Town, edit news: News, name: Str, action: Action) -> Text {
   match action {
     :go(place) => {
       goal = paddling.set_course(edit town, name, place)
       minutes = town.fleet.hulls[name].turns_to(goal) * clock.minutes_per_turn
       "You paddle for {lake.label(goal)}, {minutes} minutes away."
     }
+    :offer(order) => make_offer(edit town, edit news, name, order)
+    :withdraw(good) =>
+      "You withdraw {market.withdraw(edit town, name, good).with_noun("offer", "offers")}."
   }
+}
+
+fn make_offer(edit town: Town, edit news: News, owner: Str, order: Order) -> Text {
+  Order { side, baskets, good, audience } = order
+  offer = match audience {
+    :everyone(price) => Offer { owner, side, good, baskets, price }
+    :partner(partner, named_price) => {
+      price = named_price else market.quoted_price(town, owner, side, good, partner)
+      Offer { owner, side, good, baskets, price, partner }
+    }
+  }
+
+  market.call(edit town, edit news, offer)
+  "You offer to {offer.terms()}."
 }

@@ -2,6 +2,7 @@
 import ./clock
 import ./hulls { Hull }
 import ./lake { Landing }
+import ./market
 import ./news { News }
 import ./paddling
 import ./town { Town }
@@ -26,4 +27,5 @@ pub fn play_turn(edit town: Town, edit news: News) {
   if town.fleet.now == clock.dusk { return begin_day(edit town, edit news) }
 
   paddling.advance(edit town, edit news)
+  market.trade(edit town, edit news)
 }

@@ -6,14 +6,20 @@ pub table Good | kilos: Int {
   meals        | 5
 }
 
+// Such as "3 fish" or "1 meal".
+pub fn Good.counted(self, baskets: Int) -> Text {
+  if self is :meals and baskets == 1 { "1 meal" } else { "{baskets} {@name}" }
+}
+
 pub const max_price = 999
 
 // In cowries for a basket.
 pub type Price = Int where 1 <= it <= max_price
 pub type Cowries = Int where it >= 0
 
-// No hull has room for this many.
-pub type Baskets = Int where 0 <= it <= 1_000
+pub const max_baskets = 999  // No hull has room for this many.
+
+pub type Baskets = Int where 0 <= it <= max_baskets
 
 pub data Cargo { fish: Baskets = 0, produce: Baskets = 0, meals: Baskets = 0 }
 

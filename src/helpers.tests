@@ -1,9 +1,11 @@
+import ./actions
 import ./days
 import ./fleet { Fleet }
 import ./goods { Baskets, Cargo }
 import ./hulls { Hull }
 import ./lake { Square }
 import ./news { News }
+import ./protocol
 import ./town { Town }
 
 pub fn at(label: Str) -> Square { lake.parse_square(label) else panic("that's not a square") }
@@ -39,4 +41,14 @@ pub fn square_of(town: Town, name: Str) -> Text { lake.label(town.fleet.hulls[na
 
 pub fn heard_by(news: News, name: Str) -> List<Text> {
   news.notices.filter(notice => notice.is_for(name)).map(notice => notice.text)
+}
+
+// Performs lines such as "ann: go f4".
+pub fn say(edit town: Town, lines: [Text]) {
+  var news = News {}
+  for line in lines {
+    (name, command) = line.cut(':')
+    :action(action) = protocol.parse(command else "") else panic("that's not an action")
+    _ = actions.perform(edit town, edit news, name, action)
+  }
 }

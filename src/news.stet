@@ -1,4 +1,5 @@
 // What a command or a turn has to make known. The rules only collect it, and the State delivers it.
+import ./fleet { Sale }
 
 // A notice with no reader is for everyone.
 pub data Notice { reader: Text?, text: Text }
@@ -8,5 +9,14 @@ pub data News { notices: List<Notice> = [] }
 pub fn News.tell(edit self, reader: Str, take text: Text) { @notices.push(Notice { reader, text }) }
 
 pub fn News.announce(edit self, take text: Text) { @notices.push(Notice { reader: none, text }) }
+
+pub fn News.add_trade(edit self, sale: Sale, baskets: Int, chain: [Text]) {
+  goods = sale.good.counted(baskets)
+  helpers = chain[1..chain.size - 1]
+  route = if helpers.is_empty() { "" } else { ", by way of {helpers.join(", ")}" }
+  payment = (baskets * sale.price).with_noun("cowrie", "cowries")
+  @tell(sale.seller, "You sell {goods} to {sale.buyer} for {payment}{route}.")
+  @tell(sale.buyer, "You buy {goods} from {sale.seller} for {payment}{route}.")
+}
 
 pub fn Notice.is_for(self, name: Str) -> Bool { @reader is none or @reader == name }

@@ -1,16 +1,26 @@
 // Turns a line from a player who has signed in into a request.
+import ./goods { Baskets, Good, Price }
+import ./offers { Side }
 import ./refusal { Refusal }
 
-pub type View = help | look | map
-pub type Action = go(place: Text)
+// Whom an offer is for, and at what price. With no price, it takes up the partner's own offer.
+pub type Audience = everyone(Price) | partner(name: Text, price: Price?)
+pub data Order { side: Side, baskets: Baskets, good: Good, audience: Audience }
+
+pub type View = help | look | map | offers(Good?)
+pub type Action = go(place: Text) | offer(Order) | withdraw(Good?)
 pub type Request = view(View) | action(Action) | quit
 
-table Verb | usage: Str | purpose: Str {
-  look     | "look"     | "your canoe and what's alongside (or just press Enter)"
-  map      | "map"      | "the lake, and who is where"
-  go       | "go PLACE" | "paddle to a square such as F4, a landing, or where a canoe is now"
-  help     | "help"     | "this list"
-  quit     | "quit"     | "leave; your canoe is kept for you"
+table Verb | usage: Str                          | purpose: Str {
+  look     | "look"                              | "your canoe and what's alongside (or just press Enter)"
+  map      | "map"                               | "the lake, and who is where"
+  go       | "go PLACE"                          | "paddle to a square such as F4, a landing, or where a canoe is now"
+  offers   | "offers [GOOD]"                     | "who is buying and selling fish, produce and meals"
+  buy      | "buy N GOOD [from NAME] [at PRICE]" | "bargain with one seller, or call out to all"
+  sell     | "sell N GOOD [to NAME] [at PRICE]"  | "bargain with one buyer, or call out to all"
+  withdraw | "withdraw [GOOD]"                   | "take back your offers"
+  help     | "help"                              | "this list"
+  quit     | "quit"                              | "leave; your canoe is kept for you"
 }
 
 fn Verb.row(self) -> List<Text> { [@usage, @purpose] }
@@ -22,15 +32,47 @@ pub fn parse(line: [u8]) -> Request {
   if not line.all(byte => byte is ' '..='~' | '\t') { fail Refusal("Please type plain ASCII.") }
 
   text = line.utf8_lossy().lower_ascii()
-  match text.words().list() {
+  words = text.words().list()
+  match words {
     [] | ["look"] => :view(:look)
     ["map"] => :view(:map)
     ["help"] => :view(:help)
     ["quit"] => :quit
     ["go", place] | ["go", "to", place] => :action(:go(place))
+    ["offers"] => :view(:offers(none))
+    ["offers", good] => :view(:offers(parse_good(good)))
+    ["withdraw"] => :action(:withdraw(none))
+    ["withdraw", good] => :action(:withdraw(parse_good(good)))
+    ["buy", count, good, ..] => :action(:offer(parse_order(:buy, count, good, words[3..])))
+    ["sell", count, good, ..] => :action(:offer(parse_order(:sell, count, good, words[3..])))
     [word, ..] => {
       verb = Verb.from_name(word) else fail Refusal("There's no such command. Try `help`.")
       fail Refusal("Type it like this: {verb.usage}")
     }
   }
+}
+
+fn parse_order(side: Side, count: Str, good: Str, rest: [Str]) -> Order {
+  baskets = parse_number(count, goods.max_baskets, "The number of baskets")
+  audience: Audience = match rest {
+    ["at", price] => :everyone(parse_price(price))
+    [word, name] if word == side.preposition => :partner(name, none)
+    [word, name, "at", price] if word == side.preposition => :partner(name, parse_price(price))
+    else =>
+      fail Refusal("End it with `{side.preposition} NAME`, `at PRICE` or both, in that order.")
+  }
+
+  Order { side, baskets, good: parse_good(good), audience }
+}
+
+fn parse_good(word: Str) -> Good {
+  if word == "meal" { return :meals }
+  Good.from_name(word) else fail Refusal("The goods are fish, produce and meals.")
+}
+
+fn parse_price(word: Str) -> Price { parse_number(word, goods.max_price, "A price") }
+
+fn parse_number(word: Str, most: Int, what: Str) -> Int {
+  if word.to_int() is some(number) and 1 <= number <= most { return number }
+  fail Refusal("{what} has to be from 1 to {most}.")
 }

@@ -2,6 +2,7 @@
 import ./fleet { Fleet }
 import ./hulls { Hull }
 import ./lake { Square }
+import ./offers { Offer }
 import ./refusal { Refusal }
 
 pub type Helm = paddling(Square)
@@ -10,6 +11,7 @@ pub data Town {
   day: Int = 0,
   fleet: Fleet = Fleet(),
   helms: Map<Text, Helm> = Map(),  // A canoe that isn't here is resting.
+  offers: List<Offer> = [],        // Oldest first.
 }
 
 // Looks up a name that a player typed.
@@ -26,5 +28,6 @@ pub fn Town.haul_out(edit self, name: Str) -> Hull {
   hull = @fleet.hulls[name]
   @fleet.haul_out(name)
   @helms.swap_remove(name)
+  @offers.retain(offer => offer.owner != name and offer.partner != name)
   hull
 }

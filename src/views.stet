@@ -4,6 +4,8 @@ import ./clock
 import ./goods { Cargo, Good }
 import ./hulls { Kind }
 import ./lake { Square }
+import ./offers { Offer }
+import ./paddling
 import ./protocol
 import ./town { Town }
 
@@ -18,7 +20,7 @@ pub fn help() -> Text { "Commands:\n{columns(protocol.usages())}" }
 fn cargo_text(cargo: Cargo) -> Text {
   aboard = Good.all.filter(good => cargo.count(good) > 0)
   if aboard.is_empty() { return "nothing" }
-  aboard.map(good => "{cargo.count(good)} {good.name}").join(", ")
+  aboard.map(good => good.counted(cargo.count(good))).join(", ")
 }
 
 fn helm_text(town: Town, name: Str) -> Text {
@@ -45,7 +47,34 @@ pub fn look(town: Town, name: Str) -> Text {
     .filter(other => other != name and canoe.touches(town.fleet.hulls[other]))
   if not alongside.is_empty() { lines.push("Alongside: {alongside.join(", ")}.") }
 
+  for offer in town.offers {
+    if offer.owner == name { lines.push("You're offering to {offer.terms()}.") }
+  }
+
   lines.join("\n")
+}
+
+// ## Offers
+
+fn offer_row(town: Town, name: Str, offer: Offer) -> List<Text> {
+  canoe = town.fleet.hulls[name]
+  owner = town.fleet.hulls[offer.owner]
+  berth = paddling.berth(canoe, owner.square) else panic("no hull is in the reeds")
+  minutes = canoe.turns_to(berth) * clock.minutes_per_turn
+  [
+    offer.owner,
+    "will {offer.terms()}",
+    "{owner.kind.name} at {lake.label(owner.square)}",
+    "{minutes} min away",
+  ]
+}
+
+pub fn open_offers(town: Town, name: Str, good: Good?) -> Text {
+  var open =
+    town.offers.filter(offer => offer.is_open_to(name) and (good is none or good == offer.good))
+  if open.is_empty() { return "There are no offers for you." }
+  open.sort_by(offer => (Int(offer.good), Int(offer.side), -offer.price))
+  "Offers, in cowries a basket:\n{columns(open.map(offer => offer_row(town, name, offer)))}"
 }
 
 // ## The map

@@ -12,3 +12,11 @@ test "the map marks the player, a lone canoe and a crowd" {
   town = town_of([("ann", "C2", 0), ("bob", "D2", 0), ("cy", "E2", 0), ("di", "E2", 0)])
   expect map(town, "ann").lines()[2] == " 2  # A @ b + . . . . . . . . . . . . #    @ you"
 }
+
+test "a private offer is shown only to its partner" {
+  var town = town_of([("ann", "C2", 1), ("bob", "I2", 0), ("cy", "I2", 0)])
+  helpers.say(edit town, ["ann: sell 1 fish to bob at 99"])
+  expect open_offers(town, "bob", :fish).lines()[1].words().list().join(" ")
+    == "ann will sell 1 fish to bob at 99 trader at C2 10 min away"
+  expect not open_offers(town, "cy", none).contains("ann")
+}

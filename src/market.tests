@@ -1,0 +1,73 @@
+import ./helpers { heard_by, play, say, town_of }
+
+fn Town.holdings(self, name: Str) -> (Int, Int) {
+  (@fleet.hulls[name].cargo.fish, @fleet.hulls[name].cowries)
+}
+
+test "a bargain waits until the canoes are alongside, and goes at the seller's price" {
+  var town = town_of([("ann", "I2", 5), ("bob", "F2", 0)])
+  say(edit town, ["ann: sell 4 fish at 3", "bob: buy 5 fish at 4"])
+  _ = play(edit town, 2)
+  expect town.holdings("bob") == (0, 20)
+
+  say(edit town, ["bob: go h2"])
+  expect heard_by(play(edit town, 1), "bob").has("You buy 3 fish from ann for 9 cowries.")
+  _ = play(edit town, 3)
+  expect town.holdings("ann") == (1, 32) and town.holdings("bob") == (4, 8)
+}
+
+test "parting midway stops the trade, with just the baskets that crossed paid for" {
+  var town = town_of([("ann", "I2", 9), ("bob", "H2", 0)])
+  say(edit town, ["ann: sell 9 fish at 2", "bob: buy 9 fish from ann"])
+  _ = play(edit town, 1)
+  say(edit town, ["bob: go e2"])
+  _ = play(edit town, 3)
+  expect town.holdings("ann") == (6, 26) and town.holdings("bob") == (3, 14)
+}
+
+test "baskets cross a landing and another canoe" {
+  var town = town_of([("ann", "F1", 1), ("bob", "H1", 0), ("cy", "I1", 0)])
+  say(edit town, ["ann: sell 1 fish to cy at 5", "cy: buy 1 fish from ann"])
+  expect heard_by(play(edit town, 1), "ann")
+    .has("You sell 1 fish to cy for 5 cowries, by way of dossou, bob.")
+}
+
+test "a buyer who fills up no longer hands baskets on" {
+  var town = town_of([("ann", "H2", 5), ("bob", "I2", 9), ("cy", "J2", 0)])
+  say(edit town, ["ann: sell 5 fish at 1", "bob: buy 2 fish at 3", "cy: buy 1 fish at 2"])
+  heard = heard_by(play(edit town, 4), "bob")
+  expect town.holdings("bob") == (10, 19) and town.holdings("cy") == (0, 20)
+  expect heard.filter(text => text.contains("held up"))
+    == ["Your offer to buy 1 fish at 3 is held up: another basket would overload bob."]
+}
+
+test "the cheaper seller gets the sale" {
+  var town = town_of([("ann", "I2", 1), ("bob", "I2", 1), ("cy", "I2", 0)])
+  say(edit town, ["ann: sell 1 fish at 5", "bob: sell 1 fish at 4", "cy: buy 1 fish at 9"])
+  _ = play(edit town, 1)
+  expect town.holdings("bob") == (0, 24) and town.holdings("ann") == (1, 20)
+}
+
+test "nobody trades on an offer that's private, too dear, for another good or withdrawn" {
+  var town = town_of([("ann", "I2", 1), ("bob", "I2", 0), ("cy", "I2", 0)])
+  say(edit town, ["ann: sell 1 fish at 5", "bob: buy 1 fish at 5"])
+  match each(0..4) {
+    0 => say(edit town, ["ann: withdraw", "ann: sell 1 fish to cy at 5"])
+    1 => say(edit town, ["ann: sell 1 fish at 6"])
+    2 => say(edit town, ["bob: withdraw fish", "bob: buy 1 meal at 5"])
+    else => say(edit town, ["ann: withdraw fish"])
+  }
+
+  _ = play(edit town, 1)
+  expect town.holdings("ann") == (1, 20)
+}
+
+test "a trader has at most eight offers, though one can still be replaced" {
+  var town = town_of([("ann", "I2", 1)])
+  for landing in lake.Landing.all[..8] {
+    say(edit town, ["ann: sell 1 fish to {landing.name} at 99"])
+  }
+
+  expect say(edit town, ["ann: sell 1 fish at 5"]) fails Refusal { .. }
+  say(edit town, ["ann: sell 1 fish to acadja at 98"])
+}
