@@ -1,7 +1,7 @@
 // The order in which things happen, in a turn and from one day to the next.
+import random
 import ./clock
-import ./hulls { Hull }
-import ./lake { Landing }
+import ./landings
 import ./market
 import ./news { News }
 import ./paddling
@@ -9,10 +9,6 @@ import ./town { Town }
 
 pub fn found_town() -> Town {
   var town = Town {}, unheard = News {}
-  for landing in Landing.all {
-    town.fleet.launch(landing.name, Hull { kind: :landing, square: landing.square() })
-  }
-
   begin_day(edit town, edit unheard)
   town
 }
@@ -20,6 +16,10 @@ pub fn found_town() -> Town {
 fn begin_day(edit town: Town, edit news: News) {
   town.day += 1
   town.fleet.begin_day()
+  town.offers.clear()
+
+  var rng = random.new(town.day)
+  landings.open_for_the_day(edit town, edit rng)
   news.announce("Day {town.day} dawns.")
 }
 

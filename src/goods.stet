@@ -1,9 +1,9 @@
 // What's traded. Goods come in whole baskets, and are paid for in cowries.
 
-pub table Good | kilos: Int {
-  fish         | 10
-  produce      | 15
-  meals        | 5
+pub table Good | kilos: Int | usual_price: Int {
+  fish         | 10         | 8
+  produce      | 15         | 10
+  meals        | 5          | 12
 }
 
 // Such as "3 fish" or "1 meal".

@@ -77,6 +77,7 @@ fn serve_bids(edit town: Town, edit news: News, ask: Int, bids: [Int], edit allo
   for bid in bids {
     price = offers.agreed_price(town.offers[ask], town.offers[bid]) else continue
     sale = Sale { seller, buyer: town.offers[bid].owner, good, price }
+    if not (town.is_trader(seller) or town.is_trader(sale.buyer)) { continue }
     chain = reach.chain_to(sale.buyer) else continue
 
     due = min(allowances[bid], min(town.offers[ask].baskets, town.offers[bid].baskets))

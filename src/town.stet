@@ -19,9 +19,9 @@ pub fn Town.find(self, name: Str) -> Hull {
   @fleet.hulls.get(name) else fail Refusal("There's nobody called {name} on the lake.")
 }
 
-pub fn Town.traders(self) -> List<Text> {
-  @fleet.hulls.keys().filter(name => @fleet.hulls[name].kind is :trader)
-}
+pub fn Town.is_trader(self, name: Str) -> Bool { @fleet.hulls.get(name)?.kind == :trader }
+
+pub fn Town.traders(self) -> List<Text> { @fleet.hulls.keys().filter(name => @is_trader(name)) }
 
 // Takes a hull off the lake, along with everything that refers to it.
 pub fn Town.haul_out(edit self, name: Str) -> Hull {
