@@ -6,10 +6,15 @@ import ./news { News }
 import ./offers { Offer }
 import ./paddling
 import ./protocol { Action, Order }
+import ./refusal { Refusal }
 import ./town { Town }
 
 // Returns the reply.
 pub fn perform(edit town: Town, edit news: News, name: Str, action: Action) -> Text {
+  if town.fleet.now == clock.dusk {
+    fail Refusal("The market has closed. Dawn is a moment away.")
+  }
+
   match action {
     :go(place) => {
       goal = paddling.set_course(edit town, name, place)

@@ -16,7 +16,6 @@ pub fn found_town() -> Town {
 fn begin_day(edit town: Town, edit news: News) {
   town.day += 1
   town.fleet.begin_day()
-  town.offers.clear()
 
   var rng = random.new(town.day)
   landings.open_for_the_day(edit town, edit rng)
@@ -28,4 +27,5 @@ pub fn play_turn(edit town: Town, edit news: News) {
 
   paddling.advance(edit town, edit news)
   market.trade(edit town, edit news)
+  if town.fleet.now == clock.dusk { town.expire_offers(edit news, _ => true) }
 }

@@ -4,7 +4,10 @@ import ./fleet { Sale }
 // A notice with no reader is for everyone.
 pub data Notice { reader: Text?, text: Text }
 
-pub data News { notices: List<Notice> = [] }
+pub data Trade { sale: Sale, baskets: Int }
+
+// The trades and the missed connections are for the day's report.
+pub data News { notices: List<Notice> = [], trades: List<Trade> = [], misses: List<Text> = [] }
 
 pub fn News.tell(edit self, reader: Str, take text: Text) { @notices.push(Notice { reader, text }) }
 
@@ -17,6 +20,12 @@ pub fn News.add_trade(edit self, sale: Sale, baskets: Int, chain: [Text]) {
   payment = (baskets * sale.price).with_noun("cowrie", "cowries")
   @tell(sale.seller, "You sell {goods} to {sale.buyer} for {payment}{route}.")
   @tell(sale.buyer, "You buy {goods} from {sale.seller} for {payment}{route}.")
+  @trades.push(Trade { sale, baskets })
+}
+
+pub fn News.add_miss(edit self, parties: [Text], take text: Text) {
+  for party in parties { @tell(party, text) }
+  @misses.push(text)
 }
 
 pub fn Notice.is_for(self, name: Str) -> Bool { @reader is none or @reader == name }

@@ -7,7 +7,7 @@ import ./refusal { Refusal }
 pub type Audience = everyone(Price) | partner(name: Text, price: Price?)
 pub data Order { side: Side, baskets: Baskets, good: Good, audience: Audience }
 
-pub type View = help | look | map | offers(Good?)
+pub type View = help | look | map | offers(Good?) | report(day: Int?, page: Int)
 pub type Action = go(place: Text) | offer(Order) | withdraw(Good?)
 pub type Request = view(View) | action(Action) | quit
 
@@ -19,6 +19,7 @@ table Verb | usage: Str                          | purpose: Str {
   buy      | "buy N GOOD [from NAME] [at PRICE]" | "bargain with one seller, or call out to all"
   sell     | "sell N GOOD [to NAME] [at PRICE]"  | "bargain with one buyer, or call out to all"
   withdraw | "withdraw [GOOD]"                   | "take back your offers"
+  report   | "report [DAY] [PAGE]"               | "a day's trades and missed connections"
   help     | "help"                              | "this list"
   quit     | "quit"                              | "leave; your canoe is kept for you"
 }
@@ -41,6 +42,9 @@ pub fn parse(line: [u8]) -> Request {
     ["go", place] | ["go", "to", place] => :action(:go(place))
     ["offers"] => :view(:offers(none))
     ["offers", good] => :view(:offers(parse_good(good)))
+    ["report"] => :view(:report(none, 1))
+    ["report", day] => :view(:report(parse_int(day), 1))
+    ["report", day, page] => :view(:report(parse_int(day), parse_int(page)))
     ["withdraw"] => :action(:withdraw(none))
     ["withdraw", good] => :action(:withdraw(parse_good(good)))
     ["buy", count, good, ..] => :action(:offer(parse_order(:buy, count, good, words[3..])))
@@ -71,6 +75,10 @@ fn parse_good(word: Str) -> Good {
 }
 
 fn parse_price(word: Str) -> Price { parse_number(word, goods.max_price, "A price") }
+
+fn parse_int(word: Str) -> Int {
+  word.to_int() else fail Refusal("{word} should be a number.")
+}
 
 fn parse_number(word: Str, most: Int, what: Str) -> Int {
   if word.to_int() is some(number) and 1 <= number <= most { return number }

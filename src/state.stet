@@ -3,10 +3,12 @@ import sha256
 import server/saved_state
 import server/store
 import ./actions
+import ./clock
+import ./daybook { Daybook }
 import ./days
 import ./hulls { Hull }
 import ./lake { Landing }
-import ./news { News }
+import ./news { News, Notice }
 import ./noticeboard { Noticeboard }
 import ./protocol { Action, View }
 import ./refusal { Refusal }
@@ -31,6 +33,7 @@ data Account { key_hash: [u8; 32], ashore: Hull? = none }
 pub type State {
   pub readonly town: Town = days.found_town(),
   accounts: store.Table<Text, Account> = store.Table(max_rows: max_accounts),
+  daybook: Daybook = Daybook(),
   turns_absent: Map<Text, Int> = Map(),
   pub readonly noticeboard: Noticeboard = Noticeboard(),
 }
@@ -79,10 +82,7 @@ fn State.launch(edit self, name: Str, canoe: Hull) {
   }
 
   @town.fleet.launch(name, canoe)
-
-  var news = News {}
-  news.announce("{name} pushes off at {lake.label(canoe.square)}.")
-  @publish(news)
+  @announce("{name} pushes off at {lake.label(canoe.square)}.")
 }
 
 pub fn State.is_key_of(self, name: Str, key: Str) -> Bool {
@@ -98,6 +98,7 @@ pub fn State.show(self, name: Str, view: View) -> Text {
     :look => views.look(@town, name)
     :map => views.map(@town, name)
     :offers(good) => views.open_offers(@town, name, good)
+    :report(day, page) => @report(day, page)
   }
 }
 
@@ -111,11 +112,13 @@ pub fn State.perform(edit self, name: Str, action: Action) -> Text {
 pub fn State.play_turn(edit self, connected: Set<Text>) {
   var news = News {}
   days.play_turn(edit @town, edit news)
-  @haul_out_absentees(edit news, connected)
   @publish(news)
+  @haul_out_absentees(connected)
+  if @town.fleet.now == clock.dusk { @announce("Dusk falls.\n{@report(none, 1)}") }
 }
 
-fn State.haul_out_absentees(edit self, edit news: News, connected: Set<Text>) {
+fn State.haul_out_absentees(edit self, connected: Set<Text>) {
+  var news = News {}
   for name in @town.traders() {
     if connected.has(name) { continue }
     @turns_absent.increment(name)
@@ -123,11 +126,24 @@ fn State.haul_out_absentees(edit self, edit news: News, connected: Set<Text>) {
 
     @turns_absent.swap_remove(name)
     edit account = @accounts.get_to_edit(name) else panic("every trader has an account")
-    account.ashore = @town.haul_out(name)
+    account.ashore = @town.haul_out(edit news, name)
     news.announce("{name} has left the lake.")
   }
+
+  @publish(news)
+}
+
+// ## News
+
+fn State.report(self, day: Int?, page: Int) -> Text {
+  @daybook.report(@town.day, day else @town.day, page)
+}
+
+fn State.announce(edit self, take text: Text) {
+  @noticeboard.post(@town.fleet.now, Notice { reader: none, text })
 }
 
 fn State.publish(edit self, news: News) {
+  @daybook.record(@town, news)
   for notice in news.notices { @noticeboard.post(@town.fleet.now, notice) }
 }

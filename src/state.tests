@@ -43,3 +43,20 @@ test "the store refuses a change that gives away a name" {
   saved_state.run_rules(before, after, edit tx)
   expect tx.broken_rule is not none
 }
+
+test "everyone is sent the report at dusk, and it has the bargains that an absentee left" {
+  var state = State {}
+  state.join("ann", "key")
+  _ = state.perform("ann", :offer(protocol.Order {
+    side: :buy,
+    baskets: 2,
+    good: :fish,
+    audience: :partner("acadja", 9),
+  }))
+
+  state.play_without_anyone(144)
+
+  heard = state.noticeboard.read_from(0, "bob")
+  expect heard.contains("* 18:00 Dusk falls.\nReport for day 1:")
+  expect heard.contains("  07:00 ann never got to buy 2 fish from acadja at 9.\n")
+}

@@ -10,6 +10,7 @@ import ./presence { Player }
 import ./protocol
 import ./refusal { Refusal }
 import ./state { database, State }
+import ./views
 
 const max_line_size = 256
 const joins_per_address = rate.Rate { name: "joins", n: 200, per: 1h }
@@ -30,7 +31,7 @@ pub fn handle_connection(edit connection: listener.Connection) {
 
 fn play(edit connection: listener.Connection, name: Str) {
   var first_unread = database.state().noticeboard.next_number
-  connection.send("{database.state().show(name, :look)}\nType `help` to learn how to play.\n")
+  connection.send("{views.look(database.state().town, name)}\nType `help` to learn how to play.\n")
   connection.idle_timeout = 30m
   loop {
     connection.send(take_notices(name, edit first_unread))

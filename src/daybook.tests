@@ -1,0 +1,46 @@
+import ./helpers { play, say, town_of }
+
+fn Daybook.follow(edit self, edit town: Town, turns: Int) {
+  for _ in 0..turns {
+    news = play(edit town, 1)
+    @record(town, news)
+  }
+}
+
+test "the report adds up a trade that took several turns, and lists what was missed" {
+  var town = town_of([("ann", "I2", 9), ("bob", "H2", 0), ("cy", "D2", 0)]), daybook = Daybook()
+  town.offers.retain(offer => offer.owner == "acadja")
+  wanted = town.offers[1].baskets
+  say(edit town, ["ann: sell 9 fish at 2", "bob: buy 5 fish from ann", "cy: buy 1 fish from ann"])
+  daybook.follow(edit town, 145)
+
+  expect daybook.report(2, 1, 1) == """
+    Report for day 1: 5 baskets sold for 10 cowries. Best gains: ann 10, bob -10.
+    Trades: 1
+      06:05 ann sold 5 fish to bob for 10.
+    Missed connections: 2
+      18:00 acadja went without {wanted} meals.
+      18:00 cy never got to buy 1 fish from ann at 2.
+    """
+  expect daybook.report(2, 2, 1).ends_with("Trades: 0\nMissed connections: 0")
+}
+
+test "a long report's pages have each line once, and a repeat is counted" {
+  var daybook = Daybook()
+  daybook.record(town_of([]), News { misses: List.filled_by(62, i => "miss {i % 61}.") })
+
+  pages = [1, 2, 3].map(page => daybook.report(1, 1, page))
+  expect pages.join("\n").count("miss {each(0..61)}.") == 1
+  expect pages[0].contains("miss 0. (2 times)") and pages[1].ends_with("`report 1 3`.")
+  expect daybook.report(1, 1, 4) fails Refusal { reason: "That report ends at page 3." }
+}
+
+test "a report is kept for a week" {
+  var town = town_of([]), daybook = Daybook()
+  daybook.follow(edit town, 7 * 145 - 1)
+  expect daybook.report(town.day, 1, 1).contains("went without")
+
+  daybook.follow(edit town, 1)
+  expect daybook.report(town.day, each(1, 9), 1) fails Refusal { .. }
+  expect daybook.misses.count_under(1) == 0
+}
