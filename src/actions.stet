@@ -6,6 +6,7 @@ import ./news { News }
 import ./offers { Offer }
 import ./paddling
 import ./protocol { Action, Order }
+import ./rafts
 import ./refusal { Refusal }
 import ./town { Town }
 
@@ -24,6 +25,14 @@ pub fn perform(edit town: Town, edit news: News, name: Str, action: Action) -> T
     :offer(order) => make_offer(edit town, edit news, name, order)
     :withdraw(good) =>
       "You withdraw {market.withdraw(edit town, name, good).with_noun("offer", "offers")}."
+    :tie(other) => {
+      rafts.tie(edit town, edit news, name, other)
+      "You tie up to {other}."
+    }
+    :untie => {
+      rafts.untie(edit town, edit news, name)
+      "You let go of the ropes."
+    }
   }
 }
 

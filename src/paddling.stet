@@ -2,6 +2,7 @@
 import ./hulls { Hull }
 import ./lake { Direction, Square }
 import ./news { News }
+import ./rafts
 import ./refusal { Refusal }
 import ./routes
 import ./town { Town }
@@ -33,7 +34,8 @@ fn next_square(town: Town, name: Str) -> Square {
     return routes.toward(hull.pace(), hull.square, goal)
   }
 
-  :current(flow) = lake.terrain(hull.square) else return hull.square
+  leader = town.fleet.hulls[rafts.leader(town, name)]
+  :current(flow) = lake.terrain(leader.square) else return hull.square
   if lake.neighbor(hull.square, flow) is some(next) and lake.is_water(next) {
     next
   } else {
@@ -45,6 +47,7 @@ fn next_square(town: Town, name: Str) -> Square {
 pub fn advance(edit town: Town, edit news: News) {
   wishes = Map.of(town.fleet.hulls.keys(), name => (name, next_square(town, name)))
   town.fleet.advance(wishes)
+  rafts.slip_stretched_ropes(edit town, edit news)
 
   for name, hull in town.fleet.hulls {
     if town.helms.get(name) == :paddling(hull.square) {

@@ -8,7 +8,7 @@ pub type Audience = everyone(Price) | partner(name: Text, price: Price?)
 pub data Order { side: Side, baskets: Baskets, good: Good, audience: Audience }
 
 pub type View = help | look | map | offers(Good?) | report(day: Int?, page: Int)
-pub type Action = go(place: Text) | offer(Order) | withdraw(Good?)
+pub type Action = go(place: Text) | offer(Order) | withdraw(Good?) | tie(Text) | untie
 pub type Request = view(View) | action(Action) | quit
 
 table Verb | usage: Str                          | purpose: Str {
@@ -19,6 +19,8 @@ table Verb | usage: Str                          | purpose: Str {
   buy      | "buy N GOOD [from NAME] [at PRICE]" | "bargain with one seller, or call out to all"
   sell     | "sell N GOOD [to NAME] [at PRICE]"  | "bargain with one buyer, or call out to all"
   withdraw | "withdraw [GOOD]"                   | "take back your offers"
+  tie      | "tie NAME"                          | "tie up to a canoe alongside, and drift as it does"
+  untie    | "untie"                             | "let go of all ropes"
   report   | "report [DAY] [PAGE]"               | "a day's trades and missed connections"
   help     | "help"                              | "this list"
   quit     | "quit"                              | "leave; your canoe is kept for you"
@@ -49,6 +51,8 @@ pub fn parse(line: [u8]) -> Request {
     ["withdraw", good] => :action(:withdraw(parse_good(good)))
     ["buy", count, good, ..] => :action(:offer(parse_order(:buy, count, good, words[3..])))
     ["sell", count, good, ..] => :action(:offer(parse_order(:sell, count, good, words[3..])))
+    ["tie", name] | ["tie", "to", name] => :action(:tie(name))
+    ["untie"] => :action(:untie)
     [word, ..] => {
       verb = Verb.from_name(word) else fail Refusal("There's no such command. Try `help`.")
       fail Refusal("Type it like this: {verb.usage}")

@@ -6,7 +6,7 @@ import ./news { News }
 import ./offers { Offer }
 import ./refusal { Refusal }
 
-pub type Helm = paddling(Square)
+pub type Helm = paddling(Square) | tied(Text)
 
 pub data Town {
   day: Int = 0,
@@ -44,7 +44,7 @@ pub fn Town.expire_offers(edit self, edit news: News, has_expired: fn(Offer) -> 
 pub fn Town.haul_out(edit self, edit news: News, name: Str) -> Hull {
   hull = @fleet.hulls[name]
   @fleet.haul_out(name)
-  @helms.swap_remove(name)
+  @helms.retain((owner, helm) => owner != name and helm != :tied(name))
   @expire_offers(edit news, offer => offer.owner == name or offer.partner == name)
   hull
 }

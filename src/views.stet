@@ -7,6 +7,7 @@ import ./lake { Square }
 import ./offers { Offer }
 import ./paddling
 import ./protocol
+import ./rafts
 import ./town { Town }
 
 fn columns(rows: [List<Text>]) -> Text {
@@ -26,6 +27,7 @@ fn cargo_text(cargo: Cargo) -> Text {
 fn helm_text(town: Town, name: Str) -> Text {
   match town.helms.get(name) {
     some(:paddling(goal)) => "paddling for {lake.label(goal)}"
+    some(:tied(other)) => "tied to {other}"
     none => if lake.terrain(town.fleet.hulls[name].square) is :current(_) {
       "drifting"
     } else {
@@ -46,6 +48,9 @@ pub fn look(town: Town, name: Str) -> Text {
   alongside = town.fleet.hulls.keys()
     .filter(other => other != name and canoe.touches(town.fleet.hulls[other]))
   if not alongside.is_empty() { lines.push("Alongside: {alongside.join(", ")}.") }
+
+  mates = rafts.mates(town, name)
+  if not mates.is_empty() { lines.push("In your raft: {mates.join(", ")}.") }
 
   for offer in town.offers {
     if offer.owner == name { lines.push("You're offering to {offer.terms()}.") }

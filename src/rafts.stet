@@ -1,0 +1,58 @@
+// Each canoe has one rope, which it can tie to another. The ropes never make a loop, so a raft has
+// one canoe that's tied to nobody, and the rest drift as that one does.
+import ./news { News }
+import ./refusal { Refusal }
+import ./town { Town }
+
+// A canoe that isn't in a raft leads itself.
+pub fn leader(town: Town, name: Str) -> Text {
+  var link: Text = name
+  while town.helms.get(link) is some(:tied(next)) { link = next }
+
+  link
+}
+
+pub fn mates(town: Town, name: Str) -> List<Text> {
+  own_leader = leader(town, name)
+  town.fleet.hulls.keys().filter(other => other != name and leader(town, other) == own_leader)
+}
+
+pub fn tie(edit town: Town, edit news: News, name: Str, other: Str) {
+  hull = town.find(other)
+  if other == name or hull.kind is :landing {
+    fail Refusal("You can only tie up to another canoe.")
+  }
+
+  if not hull.touches(town.fleet.hulls[name]) { fail Refusal("{other} isn't alongside.") }
+  if leader(town, other) == leader(town, name) {
+    fail Refusal("You're in one raft with {other} already.")
+  }
+
+  town.helms[name] = :tied(other)
+  news.tell(other, "{name} ties up to you.")
+}
+
+// Lets go of the canoe's own rope, and of any that are tied to it.
+pub fn untie(edit town: Town, edit news: News, name: Str) {
+  if mates(town, name).is_empty() { fail Refusal("You aren't in a raft.") }
+  for owner, helm in copy town.helms {
+    if helm is :tied(other) and (owner == name or other == name) {
+      slip_rope(edit town, edit news, owner, other)
+    }
+  }
+}
+
+// A rope holds only while its canoes touch.
+pub fn slip_stretched_ropes(edit town: Town, edit news: News) {
+  for owner, helm in copy town.helms {
+    if helm is :tied(other) and not town.fleet.hulls[owner].touches(town.fleet.hulls[other]) {
+      slip_rope(edit town, edit news, owner, other)
+    }
+  }
+}
+
+fn slip_rope(edit town: Town, edit news: News, owner: Str, other: Str) {
+  town.helms.swap_remove(owner)
+  news.tell(owner, "You're no longer tied to {other}.")
+  news.tell(other, "{owner} is no longer tied to you.")
+}

@@ -1,0 +1,47 @@
+import ./helpers { heard_by, play, say, square_of, town_of }
+
+test "a trade across the current is finished only if the canoes are tied" {
+  var town = town_of([("ann", "E2", 9), ("bob", "E3", 0), ("cy", "E4", 0)])
+  say(edit town, ["ann: sell 9 fish to cy at 1", "cy: buy 9 fish from ann"])
+  are_tied = each(true, false)
+  if are_tied { say(edit town, ["ann: tie bob", "cy: tie bob"]) }
+
+  _ = play(edit town, 3)
+  squares = ["ann", "bob", "cy"].map(name => square_of(town, name)).join(" ")
+  expect squares == if are_tied { "H2 H3 H4" } else { "E2 H3 E4" }
+  expect town.fleet.hulls["cy"].cargo.fish == if are_tied { 9 } else { 0 }
+}
+
+test "a leader in still water holds its raft against the current, until it unties" {
+  var town = town_of([("ann", "E2", 0), ("bob", "E3", 0)])
+  say(edit town, ["bob: tie ann"])
+  _ = play(edit town, 3)
+  expect square_of(town, "ann") == "E2" and square_of(town, "bob") == "E3"
+
+  say(edit town, ["ann: untie"])
+  _ = play(edit town, 1)
+  expect square_of(town, "bob") == "F3"
+}
+
+test "a canoe that would run aground is left behind" {
+  var town = town_of([("ann", "F3", 0), ("bob", "F2", 0), ("cy", "F1", 0)])
+  say(edit town, ["bob: tie ann", "cy: tie bob"])
+  expect heard_by(play(edit town, 1), "cy").has("You're no longer tied to bob.")
+  expect square_of(town, "cy") == "F1" and mates(town, "ann") == ["bob"]
+}
+
+test "a rope can't make a loop, or reach across water" {
+  var town = town_of([("ann", "C2", 0), ("bob", "C2", 0), ("cy", "C2", 0), ("di", "E2", 0)])
+  say(edit town, ["bob: tie ann", "cy: tie bob"])
+  expect say(edit town, [
+    "ann: tie {each("ann", "bob", "cy", "di", "acadja", "nobody")}",
+  ]) fails Refusal { .. }
+}
+
+test "a canoe that leaves the lake takes nobody with it" {
+  var town = town_of([("ann", "C2", 0), ("bob", "C2", 0)]), news = News {}
+  say(edit town, ["bob: tie ann"])
+  _ = town.haul_out(edit news, "ann")
+  _ = play(edit town, 1)
+  expect leader(town, "bob") == "bob"
+}
