@@ -1,6 +1,7 @@
 // Every hull on the lake. Only this module can change one, so other code proposes what should
 // happen, and the rules here decide.
 import server/store
+import ./appointments { Appointment }
 import ./clock { Turn }
 import ./goods { Good, Price }
 import ./hulls { Hull }
@@ -10,29 +11,81 @@ pub type Fleet { pub readonly now: Turn = 0, pub readonly hulls: Map<Text, Hull>
   // No canoe is ever overloaded.
   claim every _, hull in @hulls { hull.cargo.kilos() <= hull.kind.max_kilos }
 
+  // Every canoe can still keep all of its appointments.
+  claim every _, hull in @hulls { hull.is_on_time(@now) }
+
 pub Fleet is store.Row
 
 pub fn Fleet.new() -> Fleet { Fleet {} }
 
 pub fn Fleet.launch(edit self, name: Str, take hull: Hull) {
-  require not @hulls.has(name), not hull.is_overloaded()
+  require not @hulls.has(name), not hull.is_overloaded(), hull.diary.is_empty()
 
   @hulls[name] = hull
 }
 
-pub fn Fleet.haul_out(edit self, name: Str) { @hulls.retain((other, _) => other != name) }
+pub fn Fleet.haul_out(edit self, name: Str) {
+  require @hulls.get(name)?.diary.is_empty() else true
+
+  @hulls.retain((other, _) => other != name)
+}
 
 // ## Time
 
-// Moves each hull to the square that it wishes to be on at the next turn.
+// Moves each hull to the square that it wishes to be on at the next turn, if its appointments
+// allow.
 pub fn Fleet.advance(edit self, wishes: Map<Text, Square>) {
   require @now < clock.dusk
 
-  for name, edit hull in @hulls { hull.square = wishes[name] }
+  // An appointment leaves a diary only when it's over.
+  claim every name, hull in old @hulls {
+    every booked in hull.diary { @hulls[name].diary.has(booked) or booked.end() == @now }
+  }
+
+  for name, edit hull in @hulls { hull.take_turn(@now, wishes[name]) }
   @now += 1
 }
 
 pub fn Fleet.begin_day(edit self) { @now = 0 }
+
+// ## Appointments
+
+// Nobody is kept waiting: throughout each of its appointments, a canoe is on the agreed square.
+pub proof fn nobody_is_late(fleet: Fleet, name: Text, position: Int) {
+  require fleet.hulls.has(name), 0 <= position < fleet.hulls[name].diary.size
+
+  spec booked = fleet.hulls[name].diary[position]
+
+  claim if booked.start <= fleet.now { fleet.hulls[name].square == booked.square }
+}
+
+pub fn Fleet.can_meet(self, host: Str, guest: Str, wanted: Appointment) -> Bool {
+  host != guest
+    and @hulls.get(host) is some(first)
+    and @hulls.get(guest) is some(second)
+    and first.can_fit(@now, wanted)
+    and second.can_fit(@now, wanted)
+}
+
+pub fn Fleet.book(edit self, host: Str, guest: Str, wanted: Appointment) {
+  require @can_meet(host, guest, wanted)
+
+  // Both have the new appointment, and nobody loses an earlier one.
+  claim @hulls[host].diary.has(wanted) and @hulls[guest].diary.has(wanted)
+  claim every name, hull in old @hulls {
+    every booked in hull.diary { @hulls[name].diary.has(booked) }
+  }
+
+  @hulls[host].book(@now, wanted)
+  @hulls[guest].book(@now, wanted)
+}
+
+pub fn Fleet.release(edit self, name: Str, unwanted: Appointment) {
+  var hull = copy @hulls[name]
+  hull.diary.retain(booked => booked != unwanted)
+  if not hull.is_on_time(@now) { panic("a direct route is never slower than a detour") }
+  @hulls[name] = hull
+}
 
 // ## Trading
 
@@ -40,7 +93,7 @@ pub fn Fleet.begin_day(edit self) { @now = 0 }
 pub data Sale { seller: Text, buyer: Text, good: Good, price: Price } where seller != buyer
 
 // Why a basket can't change hands.
-pub type Hitch = no_chain | no_stock | no_room | no_cowries
+pub type Hitch = no_chain | no_stock | no_room | no_cowries | no_time
 
 // Whether each hull touches the next, and the next has room to take the basket from it.
 fn Fleet.can_hand_along(self, chain: [Text], good: Good) -> Bool {
@@ -81,7 +134,7 @@ pub fn Fleet.pass_basket(edit self, sale: Sale, chain: [Text]) fails Hitch {
 
   claim if fails { identical(self, old self) }
 
-  var seller = @hulls[sale.seller], buyer = @hulls[sale.buyer]
+  var seller = copy @hulls[sale.seller], buyer = copy @hulls[sale.buyer]
   if seller.cargo.count(sale.good) == 0 { fail Hitch.no_stock }
   if buyer.cowries < sale.price { fail Hitch.no_cowries }
   if not buyer.has_room_for(sale.good) { fail Hitch.no_room }
@@ -93,12 +146,14 @@ pub fn Fleet.pass_basket(edit self, sale: Sale, chain: [Text]) fails Hitch {
   seller.cowries += sale.price
   buyer.cargo = buyer.cargo.plus(sale.good, 1)
   buyer.cowries -= sale.price
+  if not (seller.is_on_time(@now) and buyer.is_on_time(@now)) { fail Hitch.no_time }
+
   @hulls[sale.seller] = seller
   @hulls[sale.buyer] = buyer
 }
 
 spec fn has_gained(before: Hull, after: Hull, good: Good, baskets: Int, cowries: Int) -> Bool {
-  after.cowries == before.cowries + cowries and every kind: Good {
+  after.diary == before.diary and after.cowries == before.cowries + cowries and every kind: Good {
     after.cargo.count(kind) == before.cargo.count(kind) + if kind == good { baskets } else { 0 }
   }
 }

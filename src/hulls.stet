@@ -1,4 +1,6 @@
 // A hull is anything that a basket can be set down on, which is a canoe or a landing.
+import ./appointments { Appointment }
+import ./clock { Turn }
 import ./goods { Cargo, Cowries, Good }
 import ./lake { Square }
 import ./routes { Pace }
@@ -9,7 +11,13 @@ pub table Kind | max_kilos: Int {
   landing      | 4_000
 }
 
-pub data Hull { kind: Kind, square: Square, cargo: Cargo = Cargo {}, cowries: Cowries = 0 }
+pub data Hull {
+  kind: Kind,
+  square: Square,
+  cargo: Cargo = Cargo {},
+  cowries: Cowries = 0,
+  diary: List<Appointment> = [],  // Those that haven't ended, earliest first.
+}
 
 pub fn Hull.is_overloaded(self) -> Bool { @cargo.kilos() > @kind.max_kilos }
 
@@ -28,3 +36,53 @@ table pace_with(kilos: Int) -> Pace {
 pub fn Hull.pace(self) -> Pace { pace_with(@cargo.kilos()) }
 
 pub fn Hull.turns_to(self, goal: Square) -> Int { routes.turns(@pace(), @square, goal) }
+
+// ## Appointments
+
+// Whether the canoe can reach its next appointment with its present load, and each later one from
+// there.
+pub fn Hull.is_on_time(self, now: Turn) -> Bool {
+  if @diary.is_empty() { return true }
+  now < @diary[0].end()
+    and @diary[0].is_reachable(@square, now, @pace())
+    and every later in 0..@diary.size {
+      every earlier in 0..later { @diary[later].can_follow(@diary[earlier]) }
+    }
+}
+
+// Whether the canoe could keep this appointment, and still keep those that it has.
+pub fn Hull.can_fit(self, now: Turn, wanted: Appointment) -> Bool {
+  now < wanted.start
+    and wanted.is_reachable(@square, now, @pace())
+    and @diary.all(booked => wanted.can_follow(booked) or booked.can_follow(wanted))
+}
+
+pub fn Hull.book(edit self, now: Turn, wanted: Appointment) {
+  require @is_on_time(now), @can_fit(now, wanted)
+  claim @is_on_time(now)
+  claim @diary.has(wanted) and every booked in old @diary { @diary.has(booked) }
+
+  position = @diary.find_where(booked => booked.start > wanted.start) else @diary.size
+  @diary.insert(position, wanted)
+}
+
+// Moves to `wish`, unless that would make the canoe late. Then it heads for its appointment.
+pub fn Hull.take_turn(edit self, now: Turn, wish: Square) {
+  require now < clock.dusk, @is_on_time(now)
+  claim @is_on_time(now + 1)
+  claim every booked in old @diary { @diary.has(booked) or booked.end() == now + 1 }
+
+  if @diary.is_empty() {
+    @square = wish
+    return
+  }
+
+  next = @diary[0]
+  @square = if next.is_reachable(wish, now + 1, @pace()) {
+    wish
+  } else {
+    routes.toward(@pace(), @square, next.square)
+  }
+
+  if next.end() == now + 1 { _ = @diary.remove(0) }
+}

@@ -114,6 +114,7 @@ fn warn(edit offer: Offer, edit news: News, sale: Sale, hitch: Hitch) {
     :no_stock => "{sale.seller} has no {sale.good.name} aboard"
     :no_room => "another basket would overload {sale.buyer}"
     :no_cowries => "{sale.buyer} is short of cowries"
+    :no_time => "the weight would make {sale.buyer} late for a meeting"
   }
 
   news.tell(offer.owner, "Your offer to {offer.terms()} is held up: {reason}.")

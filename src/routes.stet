@@ -21,6 +21,8 @@ fn strokes_into(square: Square, heading: Direction) -> Int? {
 
 // Where these strokes can take a canoe. A square may be listed more than once.
 fn within_strokes(from: Square, strokes: Int) -> List<Square> {
+  claim terminates
+
   var reached: List<Square> = [from]
   for heading in Direction.all {
     next = lake.neighbor(from, heading) else continue
@@ -65,9 +67,10 @@ pub fn turns(pace: Pace, from: Square, to: Square) -> Int { charts[Int(pace)][fr
 
 // Where a canoe is after one turn on a quickest route.
 pub fn toward(pace: Pace, from: Square, to: Square) -> Square {
-  claim turns(pace, result, to) == max(turns(pace, from, to) - 1, 0)
+  claim result == to or 0 < turns(pace, result, to) < turns(pace, from, to)
 
-  turns_left = max(turns(pace, from, to) - 1, 0)
+  turns_left = turns(pace, from, to) - 1
+  if from == to or turns_left <= 0 { return to }
   within_strokes(from, pace.strokes).first_where(next => turns(pace, next, to) == turns_left)
     else panic("all of the water is connected")
 }
