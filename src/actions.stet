@@ -2,6 +2,7 @@
 import ./clock
 import ./lake
 import ./market
+import ./meetings
 import ./news { News }
 import ./offers { Offer }
 import ./paddling
@@ -19,12 +20,25 @@ pub fn perform(edit town: Town, edit news: News, name: Str, action: Action) -> T
   match action {
     :go(place) => {
       goal = paddling.set_course(edit town, name, place)
+      meetings.leave_current(edit town, edit news, name)
       minutes = town.fleet.hulls[name].turns_to(goal) * clock.minutes_per_turn
       "You paddle for {lake.label(goal)}, {minutes} minutes away."
     }
     :offer(order) => make_offer(edit town, edit news, name, order)
     :withdraw(good) =>
       "You withdraw {market.withdraw(edit town, name, good).with_noun("offer", "offers")}."
+    :meet(guest, earliest) => {
+      appointment = meetings.propose(edit town, edit news, name, guest, earliest)
+      "You ask {guest} to meet {appointment.label()}."
+    }
+    :accept(host) => {
+      appointment = meetings.accept(edit town, edit news, name, host)
+      "You'll meet {host} {appointment.label()}."
+    }
+    :cancel(other) => {
+      meetings.cancel(edit town, edit news, name, other)
+      "You're no longer meeting {other}."
+    }
     :tie(other) => {
       rafts.tie(edit town, edit news, name, other)
       "You tie up to {other}."

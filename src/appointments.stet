@@ -12,6 +12,8 @@ pub data Appointment { square: Square, start: Turn } where start <= latest_start
 
 pub fn Appointment.end(self) -> Turn { @start + length }
 
+pub fn Appointment.label(self) -> Text { "at {lake.label(@square)} at {clock.label(@start)}" }
+
 pub fn Appointment.is_reachable(self, from: Square, departure: Turn, pace: Pace) -> Bool {
   from == @square
     or (departure < @start and departure + routes.turns(pace, from, @square) <= @start)

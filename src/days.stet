@@ -3,6 +3,7 @@ import random
 import ./clock
 import ./landings
 import ./market
+import ./meetings
 import ./news { News }
 import ./paddling
 import ./town { Town }
@@ -27,5 +28,7 @@ pub fn play_turn(edit town: Town, edit news: News) {
 
   paddling.advance(edit town, edit news)
   market.trade(edit town, edit news)
+  meetings.review(edit town, edit news)
+  town.drop_stale_proposals(edit news)
   if town.fleet.now == clock.dusk { town.expire_offers(edit news, _ => true) }
 }

@@ -111,3 +111,17 @@ test "a flood of lines is slowed down, but all are answered" {
     expect at_once < 50 and at_once + receive("ann").count("Day 1") == 60
   })
 }
+
+test "when two clashing meetings are accepted at once, only one is booked" {
+  with_server(() => {
+    for name in ["ann", "bob", "cy"] { _ = join(name) }
+    _ = send("ann", "meet bob after 12:00\nmeet cy after 12:00")
+    for name in ["bob", "cy"] {
+      expect receive(name).contains("ann asks to meet at I2 at 12:00.")
+    }
+
+    replies = simulate(only: [], () => tasks.map(["bob", "cy"], name => send(name, "accept ann")))
+    expect replies.count(reply => reply.contains("You'll meet ann")) == 1
+    expect replies.count(reply => reply.contains("! You have no proposal")) == 1
+  })
+}

@@ -50,6 +50,12 @@ pub fn advance(edit town: Town, edit news: News) {
   rafts.slip_stretched_ropes(edit town, edit news)
 
   for name, hull in town.fleet.hulls {
+    was_overruled = hull.square != wishes[name]
+    if was_overruled and hull.diary.first() is some(next) and next.start >= town.fleet.now {
+      town.helms[name] = :paddling(next.square)
+      news.tell(name, "You set off for your meeting {next.label()}.")
+    }
+
     if town.helms.get(name) == :paddling(hull.square) {
       town.helms.swap_remove(name)
       news.tell(name, "You reach {lake.label(hull.square)}.")

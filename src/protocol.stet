@@ -1,4 +1,5 @@
 // Turns a line from a player who has signed in into a request.
+import ./clock { Turn }
 import ./goods { Baskets, Good, Price }
 import ./offers { Side }
 import ./refusal { Refusal }
@@ -8,7 +9,17 @@ pub type Audience = everyone(Price) | partner(name: Text, price: Price?)
 pub data Order { side: Side, baskets: Baskets, good: Good, audience: Audience }
 
 pub type View = help | look | map | offers(Good?) | report(day: Int?, page: Int)
-pub type Action = go(place: Text) | offer(Order) | withdraw(Good?) | tie(Text) | untie
+
+pub type Action =
+  | go(place: Text)
+  | offer(Order)
+  | withdraw(Good?)
+  | tie(Text)
+  | untie
+  | meet(guest: Text, earliest: Turn)
+  | accept(Text)
+  | cancel(Text)
+
 pub type Request = view(View) | action(Action) | quit
 
 table Verb | usage: Str                          | purpose: Str {
@@ -19,6 +30,9 @@ table Verb | usage: Str                          | purpose: Str {
   buy      | "buy N GOOD [from NAME] [at PRICE]" | "bargain with one seller, or call out to all"
   sell     | "sell N GOOD [to NAME] [at PRICE]"  | "bargain with one buyer, or call out to all"
   withdraw | "withdraw [GOOD]"                   | "take back your offers"
+  meet     | "meet NAME [after HH:MM]"           | "propose the soonest place that you can both reach"
+  accept   | "accept NAME"                       | "agree to a proposed meeting"
+  cancel   | "cancel NAME"                       | "turn down a proposal, or call off a meeting"
   tie      | "tie NAME"                          | "tie up to a canoe alongside, and drift as it does"
   untie    | "untie"                             | "let go of all ropes"
   report   | "report [DAY] [PAGE]"               | "a day's trades and missed connections"
@@ -51,6 +65,10 @@ pub fn parse(line: [u8]) -> Request {
     ["withdraw", good] => :action(:withdraw(parse_good(good)))
     ["buy", count, good, ..] => :action(:offer(parse_order(:buy, count, good, words[3..])))
     ["sell", count, good, ..] => :action(:offer(parse_order(:sell, count, good, words[3..])))
+    ["meet", name] => :action(:meet(name, 0))
+    ["meet", name, "after", time] => :action(:meet(name, parse_time(time)))
+    ["accept", name] => :action(:accept(name))
+    ["cancel", name] => :action(:cancel(name))
     ["tie", name] | ["tie", "to", name] => :action(:tie(name))
     ["untie"] => :action(:untie)
     [word, ..] => {
@@ -79,6 +97,10 @@ fn parse_good(word: Str) -> Good {
 }
 
 fn parse_price(word: Str) -> Price { parse_number(word, goods.max_price, "A price") }
+
+fn parse_time(word: Str) -> Turn {
+  clock.parse(word) else fail Refusal("A time is from 06:00 to 18:00.")
+}
 
 fn parse_int(word: Str) -> Int {
   word.to_int() else fail Refusal("{word} should be a number.")

@@ -47,6 +47,7 @@ pub State is saved_state.Stored {
       (_, earlier, later) => earlier is none or earlier?.key_hash == later?.key_hash,
     )
     tx.guard_rule("a trader's name never passes to someone else", keys_are_kept)
+    tx.guard_rule("every proposed meeting can be reached", not after.town.has_stale_proposal())
   }
 }
 
@@ -123,6 +124,7 @@ fn State.haul_out_absentees(edit self, connected: Set<Text>) {
     if connected.has(name) { continue }
     @turns_absent.increment(name)
     if @turns_absent[name] < turns_of_grace { continue }
+    if not @town.fleet.hulls[name].diary.is_empty() { continue }
 
     @turns_absent.swap_remove(name)
     edit account = @accounts.get_to_edit(name) else panic("every trader has an account")

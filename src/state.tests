@@ -60,3 +60,15 @@ test "everyone is sent the report at dusk, and it has the bargains that an absen
   expect heard.contains("* 18:00 Dusk falls.\nReport for day 1:")
   expect heard.contains("  07:00 ann never got to buy 2 fish from acadja at 9.\n")
 }
+
+test "an absent trader's canoe stays until it has kept its appointments" {
+  var state = State {}
+  for name in ["ann", "bob"] { state.join(name, "key") }
+  _ = state.perform("ann", :meet("bob", 40))
+  _ = state.perform("bob", :accept("ann"))
+  state.play_without_anyone(45)
+  expect state.town.traders() == ["ann", "bob"]
+
+  state.play_without_anyone(1)
+  expect state.town.traders().is_empty()
+}

@@ -8,7 +8,7 @@ import ./offers { Offer }
 import ./paddling
 import ./protocol
 import ./rafts
-import ./town { Town }
+import ./town { Meeting, Town }
 
 fn columns(rows: [List<Text>]) -> Text {
   unicode.format_table(rows, []).lines().map(line => "  {line}").join("\n")
@@ -36,6 +36,20 @@ fn helm_text(town: Town, name: Str) -> Text {
   }
 }
 
+fn meeting_text(town: Town, name: Str, meeting: Meeting) -> Text {
+  partner = meeting.partner_of(name)
+  when = meeting.appointment.label()
+  if meeting.has_begun(town.fleet.now) {
+    "You're with {partner} until {clock.label(meeting.appointment.end())}."
+  } else if meeting.stage is not :proposed {
+    "You'll meet {partner} {when}."
+  } else if meeting.host == name {
+    "You've asked {partner} to meet {when}."
+  } else {
+    "{partner} has asked you to meet {when}."
+  }
+}
+
 pub fn look(town: Town, name: Str) -> Text {
   canoe = town.fleet.hulls[name]
   time = "Day {town.day}, {clock.label(town.fleet.now)}"
@@ -51,6 +65,8 @@ pub fn look(town: Town, name: Str) -> Text {
 
   mates = rafts.mates(town, name)
   if not mates.is_empty() { lines.push("In your raft: {mates.join(", ")}.") }
+
+  for meeting in town.meetings_of(name) { lines.push(meeting_text(town, name, meeting)) }
 
   for offer in town.offers {
     if offer.owner == name { lines.push("You're offering to {offer.terms()}.") }

@@ -1,0 +1,73 @@
+import ./helpers { heard_by, play, say, square_of, town_of }
+
+fn three_traders() -> Town {
+  town_of([("ann", "C2", 9), ("bob", "P10", 0), ("cy", "P2", 0)])
+}
+
+test "an agreed meeting brings both canoes together, wherever else they're sent" {
+  var town = three_traders()
+  say(edit town, ["ann: sell 2 fish to bob at 5", "bob: buy 2 fish from ann"])
+  say(edit town, ["ann: meet bob", "bob: accept ann", "bob: go r3"])
+  appointment = town.meetings[0].appointment
+
+  heard = heard_by(play(edit town, appointment.start), "bob")
+  expect heard.has("You set off for your meeting {appointment.label()}.")
+  expect town.fleet.hulls[each("ann", "bob")].square == appointment.square
+  expect town.fleet.hulls["bob"].cargo.fish == 2
+  expect play(edit town, 6).misses.is_empty() and town.meetings.is_empty()
+}
+
+test "a proposal can be accepted for half an hour, and then lapses" {
+  var town = three_traders()
+  say(edit town, ["ann: meet bob"])
+  expect play(edit town, time_to_answer).misses.is_empty()
+  if each(true, false) { return say(edit town, ["bob: accept ann"]) }
+
+  expect play(edit town, 1).misses == ["ann's proposal to meet bob lapsed."]
+  expect say(edit town, ["bob: accept ann"]) fails Refusal { .. }
+}
+
+test "accepting one proposal ends another that clashes with it" {
+  var town = three_traders()
+  say(edit town, ["ann: meet bob after 12:00", "cy: meet bob after 12:00", "bob: accept cy"])
+  expect say(edit town, ["bob: accept ann"]) fails Refusal { .. }
+}
+
+test "a host can't accept for the guest, ask twice, or meet a landing or itself" {
+  var town = three_traders()
+  say(edit town, ["ann: meet bob"])
+  command = each(
+    "accept bob",
+    "accept ann",
+    "meet bob",
+    "meet ann",
+    "meet kitchen",
+    "meet nobody",
+    "cancel cy",
+  )
+  expect say(edit town, ["ann: {command}"]) fails Refusal { .. }
+}
+
+test "calling off a meeting frees both canoes, and is a missed connection" {
+  var town = three_traders(), news = News {}
+  say(edit town, ["ann: meet bob", "bob: accept ann"])
+  cancel(edit town, edit news, "bob", "ann")
+  expect news.misses == ["bob called off meeting ann."]
+
+  _ = play(edit town, 30)
+  expect square_of(town, "ann") == "C2" and square_of(town, "bob") == "P10"
+}
+
+test "a meeting with no trade is a missed connection" {
+  var town = three_traders()
+  say(edit town, ["ann: meet bob", "bob: accept ann"])
+  expect play(edit town, 30).misses == ["ann met bob, but nothing changed hands."]
+}
+
+test "paddling away ends a meeting that has begun" {
+  var town = three_traders()
+  say(edit town, ["ann: meet bob after 08:00", "bob: accept ann"])
+  _ = play(edit town, 24)
+  say(edit town, ["bob: go gardens"])
+  expect town.meetings.is_empty() and town.fleet.hulls["ann"].diary.is_empty()
+}
