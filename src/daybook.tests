@@ -12,12 +12,18 @@ test "the report adds up a trade that took several turns, and lists what was mis
   town.offers.retain(offer => offer.owner == "acadja")
   wanted = town.offers[1].baskets
   say(edit town, ["ann: sell 9 fish at 2", "bob: buy 5 fish from ann", "cy: buy 1 fish from ann"])
-  daybook.follow(edit town, 145)
+
+  // Start at 17:40, when no more customers come out.
+  for _ in 0..140 {
+    town.fleet.advance(Map.of_pairs(town.fleet.hulls.map((name, hull) => (name, hull.square))))
+  }
+
+  daybook.follow(edit town, 5)
 
   expect daybook.report(2, 1, 1) == """
     Report for day 1: 5 baskets sold for 10 cowries. Best gains: ann 10, bob -10.
     Trades: 1
-      06:05 ann sold 5 fish to bob for 10.
+      17:45 ann sold 5 fish to bob for 10.
     Missed connections: 2
       18:00 acadja went without {wanted} meals.
       18:00 cy never got to buy 1 fish from ann at 2.

@@ -1,6 +1,7 @@
 // The order in which things happen, in a turn and from one day to the next.
 import random
 import ./clock
+import ./customers
 import ./landings
 import ./market
 import ./meetings
@@ -23,12 +24,18 @@ fn begin_day(edit town: Town, edit news: News) {
   news.announce("Day {town.day} dawns.")
 }
 
+fn end_day(edit town: Town, edit news: News) {
+  town.expire_offers(edit news, _ => true)
+  for name in town.customers.keys() { _ = town.haul_out(edit news, name) }
+}
+
 pub fn play_turn(edit town: Town, edit news: News) {
   if town.fleet.now == clock.dusk { return begin_day(edit town, edit news) }
 
   paddling.advance(edit town, edit news)
+  customers.act(edit town, edit news)
   market.trade(edit town, edit news)
   meetings.review(edit town, edit news)
   town.drop_stale_proposals(edit news)
-  if town.fleet.now == clock.dusk { town.expire_offers(edit news, _ => true) }
+  if town.fleet.now == clock.dusk { end_day(edit town, edit news) }
 }

@@ -7,7 +7,7 @@ import ./routes { Pace }
 
 pub table Kind | max_kilos: Int {
   trader       | 100
-  customer     | 60
+  customer     | 75
   landing      | 4_000
 }
 

@@ -87,6 +87,10 @@ pub fn neighbor(square: Square, direction: Direction) -> Square? {
   square_at(square % width + direction.across, square / width + direction.down)
 }
 
+pub fn water_beside(square: Square) -> List<Square> {
+  Direction.all.filter_map(way => neighbor(square, way)).filter(side => is_water(side))
+}
+
 // How many squares apart two are, across plus down, whatever lies between them.
 pub fn distance(a: Square, b: Square) -> Int {
   (a % width - b % width).abs() + (a / width - b / width).abs()

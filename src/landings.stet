@@ -15,6 +15,8 @@ table supply_of(landing: Landing) -> Good? {
   else     => none
 }
 
+pub fn households() -> List<Landing> { Landing.all.filter(landing => supply_of(landing) is none) }
+
 fn needs_of(landing: Landing, edit rng: Rng) -> List<Good> {
   match landing {
     :kitchen => [:fish, :produce]

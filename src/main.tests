@@ -41,7 +41,7 @@ test "a bad name can be corrected" {
       expect send("ann", "join {name}").ends_with("! A name is 2 to 12 letters, from a to z.\n")
     }
 
-    expect send("ann", "join kitchen") == "! That name is taken.\n"
+    expect send("ann", "join {each("kitchen", "afi")}") == "! That name is taken.\n"
     expect send("ann", "JOIN Ann\r").starts_with("Welcome, ann.")
   })
 }

@@ -24,6 +24,10 @@ pub fn call(edit town: Town, edit news: News, take offer: Offer) {
     fail Refusal("You have {max_offers_per_trader} offers open already. Withdraw one first.")
   }
 
+  post(edit town, edit news, offer)
+}
+
+pub fn post(edit town: Town, edit news: News, take offer: Offer) {
   if offer.partner is some(partner) {
     news.tell(partner, "{offer.owner} offers to {offer.terms()}.")
   } else {

@@ -11,6 +11,7 @@ const max_open_proposals = 4
 // A proposal is planned so that the guest has this many turns to answer.
 const time_to_answer = 6
 
+// A customer accepts at once.
 pub fn propose(
   edit town: Town,
   edit news: News,
@@ -31,15 +32,21 @@ pub fn propose(
     fail Refusal("You're waiting for {unanswered} answers already.")
   }
 
-  appointment = rendezvous.find(town.fleet, host, guest, earliest, time_to_answer)
-    else fail Refusal(
-      "There's no time left today when you and {guest} could both get to one place."
-    )
+  is_customer = town.customers.has(guest)
+  spare = if is_customer { 0 } else { time_to_answer }
+  appointment = rendezvous.find(town.fleet, host, guest, earliest, spare) else fail Refusal(
+    "There's no time left today when you and {guest} could both get to one place."
+  )
+  if town.customers.get(guest) is some(customer) and appointment.start > customer.leaves_at {
+    fail Refusal("{guest} heads home at {clock.label(customer.leaves_at)}, before you could meet.")
+  }
+
   town.meetings.push(Meeting { host, guest, appointment })
   news.tell(
     guest,
     "{host} asks to meet {appointment.label()}. Type `accept {host}` or `cancel {host}`.",
   )
+  if is_customer { _ = accept(edit town, edit news, guest, host) }
   appointment
 }
 
@@ -57,9 +64,14 @@ pub fn accept(edit town: Town, edit news: News, guest: Str, host: Str) -> Appoin
 
 // Declines or withdraws a proposal, calls off a meeting, or leaves one that has begun.
 pub fn cancel(edit town: Town, edit news: News, name: Str, other: Str) {
-  position = town.meetings.find_where(meeting => meeting.is_between(name, other))
+  meeting = town.meetings.first_where(it => it.is_between(name, other))
     else fail Refusal("You have no meeting with {other}.")
-  meeting = town.meetings.remove(position)
+  call_off(edit town, edit news, name, meeting)
+}
+
+pub fn call_off(edit town: Town, edit news: News, name: Str, take meeting: Meeting) {
+  other = meeting.partner_of(name)
+  town.meetings.retain(it => it != meeting)
   if meeting.stage is not :proposed {
     for party in meeting.parties() { town.fleet.release(party, meeting.appointment) }
   }
@@ -72,8 +84,9 @@ pub fn cancel(edit town: Town, edit news: News, name: Str, other: Str) {
 }
 
 pub fn leave_current(edit town: Town, edit news: News, name: Str) {
-  meeting = town.meetings_of(name).filter(it => it.has_begun(town.fleet.now)).first() else return
-  cancel(edit town, edit news, name, meeting.partner_of(name))
+  for meeting in town.meetings_of(name) {
+    if meeting.has_begun(town.fleet.now) { call_off(edit town, edit news, name, meeting) }
+  }
 }
 
 fn conclude(edit news: News, meeting: Meeting) {

@@ -1,6 +1,6 @@
 // Steers each canoe, or leaves it to the current.
 import ./hulls { Hull }
-import ./lake { Direction, Square }
+import ./lake { Square }
 import ./news { News }
 import ./rafts
 import ./refusal { Refusal }
@@ -11,9 +11,12 @@ import ./town { Town }
 pub fn berth(canoe: Hull, target: Square) -> Square? {
   if lake.is_water(target) { return target }
   if lake.terrain(target) is :reeds { return none }
-  sides =
-    Direction.all.filter_map(way => lake.neighbor(target, way)).filter(side => lake.is_water(side))
-  sides.min_by(side => canoe.turns_to(side))
+  nearest_side(canoe, target)
+}
+
+pub fn nearest_side(canoe: Hull, target: Square) -> Square {
+  lake.water_beside(target).min_by(side => canoe.turns_to(side))
+    else panic("every hull has water beside it")
 }
 
 // `place` is a square, or the name of a hull. Returns the square that the canoe is heading for.
@@ -28,7 +31,7 @@ pub fn set_course(edit town: Town, name: Str, place: Str) -> Square {
 }
 
 // Where a hull would be after this turn, if left to its helm.
-fn next_square(town: Town, name: Str) -> Square {
+pub fn next_square(town: Town, name: Str) -> Square {
   hull = town.fleet.hulls[name]
   if town.helms.get(name) is some(:paddling(goal)) {
     return routes.toward(hull.pace(), hull.square, goal)

@@ -28,6 +28,12 @@ pub fn tie(edit town: Town, edit news: News, name: Str, other: Str) {
     fail Refusal("You're in one raft with {other} already.")
   }
 
+  make_fast(edit town, edit news, name, other)
+}
+
+pub fn make_fast(edit town: Town, edit news: News, name: Str, other: Str) {
+  require leader(town, name) != leader(town, other)
+
   town.helms[name] = :tied(other)
   news.tell(other, "{name} ties up to you.")
 }

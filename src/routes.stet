@@ -27,6 +27,8 @@ fn within_strokes(from: Square, strokes: Int) -> List<Square> {
   for heading in Direction.all {
     next = lake.neighbor(from, heading) else continue
     cost = strokes_into(next, heading) else continue
+
+    // allow(deep-input): each step spends at least one of a turn's few strokes
     if cost <= strokes { reached += within_strokes(next, strokes - cost) }
   }
 

@@ -4,6 +4,7 @@ import server/saved_state
 import server/store
 import ./actions
 import ./clock
+import ./customers
 import ./daybook { Daybook }
 import ./days
 import ./hulls { Hull }
@@ -60,9 +61,8 @@ fn is_name(name: Str) -> Bool { 2 <= name.size <= 12 and name.bytes.all(c => c i
 
 pub fn State.join(edit self, name: Str, key: Str) {
   if not is_name(name) { fail Refusal("A name is 2 to 12 letters, from a to z.") }
-  if @accounts.has(name) or Landing.from_name(name) is not none {
-    fail Refusal("That name is taken.")
-  }
+  is_local = customers.names.has(name) or Landing.from_name(name) is not none
+  if is_local or @accounts.has(name) { fail Refusal("That name is taken.") }
 
   if @accounts.size() >= max_accounts { fail Refusal("The town has no room for new traders.") }
   @launch(name, new_canoe)

@@ -3,7 +3,7 @@ import ./appointments { Appointment }
 import ./clock { Turn }
 import ./fleet { Fleet }
 import ./hulls { Hull }
-import ./lake { Square }
+import ./lake { Landing, Square }
 import ./news { News }
 import ./offers { Offer }
 import ./refusal { Refusal }
@@ -28,12 +28,15 @@ pub fn Meeting.has_begun(self, now: Turn) -> Bool {
   @stage is not :proposed and @appointment.start <= now
 }
 
+pub data Customer { home: Landing, leaves_at: Turn }
+
 pub data Town {
   day: Int = 0,
   fleet: Fleet = Fleet(),
   helms: Map<Text, Helm> = Map(),  // A canoe that isn't here is resting.
   offers: List<Offer> = [],        // Oldest first.
   meetings: List<Meeting> = [],
+  customers: Map<Text, Customer> = Map(),
 }
 
 // Looks up a name that a player typed.
@@ -87,6 +90,7 @@ pub fn Town.expire_offers(edit self, edit news: News, has_expired: fn(Offer) -> 
 pub fn Town.haul_out(edit self, edit news: News, name: Str) -> Hull {
   hull = @fleet.hulls[name]
   @fleet.haul_out(name)
+  @customers.swap_remove(name)
   @helms.retain((owner, helm) => owner != name and helm != :tied(name))
   @expire_offers(edit news, offer => offer.owner == name or offer.partner == name)
   @drop_stale_proposals(edit news)
