@@ -54,9 +54,17 @@ fn make_offer(edit town: Town, edit news: News, owner: Str, order: Order) -> Tex
   Order { side, baskets, good, audience } = order
   offer = match audience {
     :everyone(price) => Offer { owner, side, good, baskets, price }
-    :partner(partner, named_price) => {
-      price = named_price else market.quoted_price(town, owner, side, good, partner)
-      Offer { owner, side, good, baskets, price, partner }
+    :partner(partner, some(price)) => Offer { owner, side, good, baskets, price, partner }
+    :partner(partner, none) => {
+      theirs = market.quote(town, side, good, partner)
+      Offer {
+        owner,
+        side,
+        good,
+        baskets: min(baskets, theirs.baskets),
+        price: theirs.price,
+        partner,
+      }
     }
   }
 

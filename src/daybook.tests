@@ -11,7 +11,11 @@ test "the report adds up a trade that took several turns, and lists what was mis
   var town = town_of([("ann", "I2", 9), ("bob", "H2", 0), ("cy", "D2", 0)]), daybook = Daybook()
   town.offers.retain(offer => offer.owner == "acadja")
   wanted = town.offers[1].baskets
-  say(edit town, ["ann: sell 9 fish at 2", "bob: buy 5 fish from ann", "cy: buy 1 fish from ann"])
+  say(edit town, [
+    "ann: sell 9 fish at 2",
+    "bob: buy 5 fish from ann at 2",
+    "cy: buy 1 fish from ann at 2",
+  ])
 
   // Start at 17:40, when no more customers come out.
   for _ in 0..140 {

@@ -38,15 +38,16 @@ pub fn post(edit town: Town, edit news: News, take offer: Offer) {
   town.offers.push(offer)
 }
 
-// The price at which `name` could take up an offer of `partner`'s. A private one comes first.
-pub fn quoted_price(town: Town, name: Str, side: Side, good: Good, partner: Str) -> Price {
-  _ = town.find(partner)
-  theirs = town.offers.filter(offer => {
-    offer.owner == partner and offer.side != side and offer.good == good and offer.is_open_to(name)
-  })
+// The offer of `partner`'s that a trader on this side can take up without naming its price. That's
+// never another trader's, who could raise the price a moment before.
+pub fn quote(town: Town, side: Side, good: Good, partner: Str) -> Offer {
+  if town.find(partner).kind is :trader {
+    fail Refusal("With another trader, name your price: add `at PRICE`.")
+  }
 
-  theirs.max_by(offer => offer.partner is not none)?.price
-    else fail Refusal("{partner} has made no such offer. To make your own, add `at PRICE`.")
+  town.offers.first_where(
+    offer => offer.owner == partner and offer.side != side and offer.good == good
+  ) else fail Refusal("{partner} has made no such offer. See `offers {good.name}`.")
 }
 
 // Withdraws a trader's offers for one good, or for all, and returns how many there were.

@@ -18,7 +18,7 @@ test "a bargain waits until the canoes are alongside, and goes at the seller's p
 
 test "parting midway stops the trade, with just the baskets that crossed paid for" {
   var town = town_of([("ann", "I2", 9), ("bob", "H2", 0)])
-  say(edit town, ["ann: sell 9 fish at 2", "bob: buy 9 fish from ann"])
+  say(edit town, ["ann: sell 9 fish at 2", "bob: buy 9 fish from ann at 2"])
   _ = play(edit town, 1)
   say(edit town, ["bob: go e2"])
   _ = play(edit town, 3)
@@ -27,7 +27,7 @@ test "parting midway stops the trade, with just the baskets that crossed paid fo
 
 test "baskets cross a landing and another canoe" {
   var town = town_of([("ann", "F1", 1), ("bob", "H1", 0), ("cy", "I1", 0)])
-  say(edit town, ["ann: sell 1 fish to cy at 5", "cy: buy 1 fish from ann"])
+  say(edit town, ["ann: sell 1 fish to cy at 5", "cy: buy 1 fish from ann at 5"])
   expect heard_by(play(edit town, 1), "ann")
     .has("You sell 1 fish to cy for 5 cowries, by way of dossou, bob.")
 }
@@ -70,4 +70,17 @@ test "a trader has at most eight offers, though one can still be replaced" {
 
   expect say(edit town, ["ann: sell 1 fish at 5"]) fails Refusal { .. }
   say(edit town, ["ann: sell 1 fish to acadja at 98"])
+}
+
+test "a trader can't switch the price on a buyer who didn't name one" {
+  var town = town_of([("ann", "I2", 1), ("bob", "I2", 0)])
+  say(edit town, ["ann: sell 1 fish at 1", "ann: sell 1 fish at 20"])
+  expect say(edit town, ["bob: buy 1 fish from ann"]) fails Refusal { .. }
+}
+
+test "taking up an offer promises no more baskets than it's for" {
+  var town = town_of([("ann", "N6", 9)])
+  say(edit town, ["ann: sell 9 fish to kitchen"])
+  _ = play(edit town, 2)
+  expect town.fleet.hulls["ann"].cargo.fish == 6 and town.offers.all(offer => offer.owner != "ann")
 }

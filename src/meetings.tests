@@ -6,7 +6,7 @@ fn three_traders() -> Town {
 
 test "an agreed meeting brings both canoes together, wherever else they're sent" {
   var town = three_traders()
-  say(edit town, ["ann: sell 2 fish to bob at 5", "bob: buy 2 fish from ann"])
+  say(edit town, ["ann: sell 2 fish to bob at 5", "bob: buy 2 fish from ann at 5"])
   say(edit town, ["ann: meet bob", "bob: accept ann", "bob: go r3"])
   appointment = town.meetings[0].appointment
 

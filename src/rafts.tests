@@ -2,7 +2,7 @@ import ./helpers { heard_by, play, say, square_of, town_of }
 
 test "a trade across the current is finished only if the canoes are tied" {
   var town = town_of([("ann", "E2", 9), ("bob", "E3", 0), ("cy", "E4", 0)])
-  say(edit town, ["ann: sell 9 fish to cy at 1", "cy: buy 9 fish from ann"])
+  say(edit town, ["ann: sell 9 fish to cy at 1", "cy: buy 9 fish from ann at 1"])
   are_tied = each(true, false)
   if are_tied { say(edit town, ["ann: tie bob", "cy: tie bob"]) }
 
