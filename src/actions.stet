@@ -69,5 +69,19 @@ fn make_offer(edit town: Town, edit news: News, owner: Str, order: Order) -> Tex
   }
 
   market.call(edit town, edit news, offer)
-  "You offer to {offer.terms()}."
+  "You offer to {offer.terms()}.{advice_on(town, offer)}"
+}
+
+// What a bargain still needs before any baskets can pass.
+fn advice_on(town: Town, offer: Offer) -> Text {
+  partner = offer.partner else return ""
+  is_agreed = town.offers.any(theirs => {
+    (offers.agreed_price(offer, theirs) else offers.agreed_price(theirs, offer)) is not none
+  })
+
+  if not is_agreed { return " {partner} hasn't agreed to that." }
+
+  hull = town.fleet.hulls[partner]
+  if hull.touches(town.fleet.hulls[offer.owner]) { return "" }
+  " To get alongside, type `{if hull.kind is :landing { "go" } else { "meet" }} {partner}`."
 }

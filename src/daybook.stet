@@ -7,7 +7,7 @@ import ./refusal { Refusal }
 import ./town { Town }
 
 const days_kept = 7
-const lines_per_section = 30
+const lines_per_section = 50
 const traders_ranked = 3
 
 // A day, and a line's position in that day's section.

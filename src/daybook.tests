@@ -37,10 +37,10 @@ test "the report adds up a trade that took several turns, and lists what was mis
 
 test "a long report's pages have each line once, and a repeat is counted" {
   var daybook = Daybook()
-  daybook.record(town_of([]), News { misses: List.filled_by(62, i => "miss {i % 61}.") })
+  daybook.record(town_of([]), News { misses: List.filled_by(102, i => "miss {i % 101}.") })
 
   pages = [1, 2, 3].map(page => daybook.report(1, 1, page))
-  expect pages.join("\n").count("miss {each(0..61)}.") == 1
+  expect pages.join("\n").count("miss {each(0..101)}.") == 1
   expect pages[0].contains("miss 0. (2 times)") and pages[1].ends_with("`report 1 3`.")
   expect daybook.report(1, 1, 4) fails Refusal { reason: "That report ends at page 3." }
 }

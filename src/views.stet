@@ -14,7 +14,19 @@ fn columns(rows: [List<Text>]) -> Text {
   unicode.format_table(rows, []).lines().map(line => "  {line}").join("\n")
 }
 
-pub fn help() -> Text { "Commands:\n{columns(protocol.usages())}" }
+const introduction = """
+  Buy fish at the acadja, produce at the gardens and meals at the kitchen. Households
+  pay more for them, and customers in canoes pay the most. Try this:
+    buy 6 fish from acadja
+    go acadja
+    offers fish
+  You can make an offer from anywhere, but baskets pass only while the two of you touch,
+  or are joined by touching hulls. So `go` to a landing, and `meet` a canoe. Or drift on
+  the current and call out a bargain, and customers will paddle over and tie up.
+  Over 30 kg slows you down, and over 70 kg slows you more. Load up before you `meet`.
+  """
+
+pub fn help() -> Text { "{introduction}\n\nCommands:\n{columns(protocol.usages())}" }
 
 // ## The canoe
 
@@ -82,11 +94,13 @@ fn offer_row(town: Town, name: Str, offer: Offer) -> List<Text> {
   owner = town.fleet.hulls[offer.owner]
   berth = paddling.berth(canoe, owner.square) else panic("no hull is in the reeds")
   minutes = canoe.turns_to(berth) * clock.minutes_per_turn
+  deadline =
+    town.customers.get(offer.owner).map(it => ", until {clock.label(it.leaves_at)}") else ""
   [
     offer.owner,
     "will {offer.terms()}",
     "{owner.kind.name} at {lake.label(owner.square)}",
-    "{minutes} min away",
+    "{minutes} min away{deadline}",
   ]
 }
 
