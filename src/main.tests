@@ -125,3 +125,39 @@ test "when two clashing meetings are accepted at once, only one is booked" {
     expect replies.count(reply => reply.contains("! You have no proposal")) == 1
   })
 }
+
+// This runs many times, with a crash, a power loss or a bad disk at each write in turn.
+test "whatever fails, a trade is kept whole and reported, or isn't made" {
+  with_server(() => {
+    resume_ann = join("ann")
+    _ = send("ann", "buy 2 fish from acadja\ngo acadja")
+    wait(5s)
+    heard = simulate(() => {
+      wait(5s)
+      receive("ann")
+    })
+
+    seen = write_bytes("later", "{resume_ann}\nreport\n", 10s).bytes().utf8_lossy()
+    was_made = seen.contains("42 cowries, and carry 2 fish")
+      and seen.contains("acadja sold 2 fish to ann for 18.")
+    was_not = seen.contains("60 cowries, and carry nothing") and seen.contains("Trades: 0")
+    expect was_made or (was_not and not heard.contains("You buy"))
+  })
+}
+
+test "an agreed meeting is still kept after a power failure" {
+  with_server(() => {
+    resume_ann = join("ann")
+    _ = join("bob")
+    _ = send("ann", "meet bob")
+    _ = send("bob", "accept ann\ngo gardens")
+    power_loss()
+    start([])
+
+    expect send("later", resume_ann).contains("You'll meet bob at I2 at 06:30.")
+    wait(30s)
+    _ = receive("later")
+    seen = send("later", "look")
+    expect seen.contains("Alongside: bob") and seen.contains("You're with bob until 07:00.")
+  })
+}
