@@ -23,17 +23,17 @@ pub type Action =
 pub type Request = view(View) | action(Action) | quit
 
 table Verb | usage: Str                          | purpose: Str {
-  look     | "look"                              | "your canoe and what's alongside (or just press Enter)"
+  look     | "look"                              | "your canoe and plans (or just press Enter)"
   map      | "map"                               | "the lake, and who is where"
-  go       | "go PLACE"                          | "paddle to a square such as F4, a landing, or where a canoe is now"
-  offers   | "offers [GOOD]"                     | "who is buying and selling fish, produce and meals"
+  go       | "go PLACE"                          | "paddle to a square like F4, or to a name"
+  offers   | "offers [GOOD]"                     | "who is buying and selling"
   buy      | "buy N GOOD [from NAME] [at PRICE]" | "bargain with one seller, or call out to all"
   sell     | "sell N GOOD [to NAME] [at PRICE]"  | "bargain with one buyer, or call out to all"
   withdraw | "withdraw [GOOD]"                   | "take back your offers"
-  meet     | "meet NAME [after HH:MM]"           | "propose the soonest place that you can both reach"
+  meet     | "meet NAME [after HH:MM]"           | "propose a place that you can both reach"
   accept   | "accept NAME"                       | "agree to a proposed meeting"
   cancel   | "cancel NAME"                       | "turn down a proposal, or call off a meeting"
-  tie      | "tie NAME"                          | "tie up to a canoe alongside, and drift as it does"
+  tie      | "tie NAME"                          | "tie up to a canoe, and drift as it does"
   untie    | "untie"                             | "let go of all ropes"
   report   | "report [DAY] [PAGE]"               | "a day's trades and missed connections"
   help     | "help"                              | "this list"
