@@ -30,12 +30,22 @@ pub fn Fleet.haul_out(edit self, name: Str) {
   @hulls.retain((other, _) => other != name)
 }
 
+// While a hull is on the lake, only `pass_basket` changes what it holds.
+spec fn have_same_holdings(before: Map<Text, Hull>, after: Map<Text, Hull>) -> Bool {
+  every name, earlier in before {
+    after.get(name) is some(later)
+      and later.cargo == earlier.cargo
+      and later.cowries == earlier.cowries
+  }
+}
+
 // ## Time
 
 // Moves each hull to the square that it wishes to be on at the next turn, if its appointments
 // allow.
 pub fn Fleet.advance(edit self, wishes: Map<Text, Square>) {
   require @now < clock.dusk
+  claim have_same_holdings(old @hulls, @hulls)
 
   // An appointment leaves a diary only when it's over.
   claim every name, hull in old @hulls {
@@ -69,6 +79,7 @@ pub fn Fleet.can_meet(self, host: Str, guest: Str, wanted: Appointment) -> Bool 
 
 pub fn Fleet.book(edit self, host: Str, guest: Str, wanted: Appointment) {
   require @can_meet(host, guest, wanted)
+  claim have_same_holdings(old @hulls, @hulls)
 
   // Both have the new appointment, and nobody loses an earlier one.
   claim @hulls[host].diary.has(wanted) and @hulls[guest].diary.has(wanted)
@@ -81,6 +92,14 @@ pub fn Fleet.book(edit self, host: Str, guest: Str, wanted: Appointment) {
 }
 
 pub fn Fleet.release(edit self, name: Str, unwanted: Appointment) {
+  require @hulls.has(name)
+  claim have_same_holdings(old @hulls, @hulls)
+  claim every owner, hull in old @hulls {
+    every booked in hull.diary {
+      @hulls[owner].diary.has(booked) or (owner == name and booked == unwanted)
+    }
+  }
+
   var hull = copy @hulls[name]
   hull.diary.retain(booked => booked != unwanted)
   if not hull.is_on_time(@now) { panic("a direct route is never slower than a detour") }

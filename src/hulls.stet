@@ -60,6 +60,7 @@ pub fn Hull.can_fit(self, now: Turn, wanted: Appointment) -> Bool {
 pub fn Hull.book(edit self, now: Turn, wanted: Appointment) {
   require @is_on_time(now), @can_fit(now, wanted)
   claim @is_on_time(now)
+  claim self == Hull { ..old self, diary: @diary }
   claim @diary.has(wanted) and every booked in old @diary { @diary.has(booked) }
 
   position = @diary.find_where(booked => booked.start > wanted.start) else @diary.size
@@ -70,6 +71,7 @@ pub fn Hull.book(edit self, now: Turn, wanted: Appointment) {
 pub fn Hull.take_turn(edit self, now: Turn, wish: Square) {
   require now < clock.dusk, @is_on_time(now)
   claim @is_on_time(now + 1)
+  claim self == Hull { ..old self, square: @square, diary: @diary }
   claim every booked in old @diary { @diary.has(booked) or booked.end() == now + 1 }
 
   if @diary.is_empty() {

@@ -1,3 +1,4 @@
+import ./appointments
 import ./helpers { square_of }
 
 fn State.play_without_anyone(edit self, turns: Int) {
@@ -71,4 +72,19 @@ test "an absent trader's canoe stays until it has kept its appointments" {
 
   state.play_without_anyone(1)
   expect state.town.traders().is_empty()
+}
+
+test "the store refuses a change that leaves a proposal out of reach" {
+  var before = State {}
+  for name in ["ann", "bob"] { before.join(name, "key") }
+  _ = before.perform("ann", :meet("bob", 0))
+
+  var after = copy before, tx = saved_state.fake_tx("", Moment.epoch())
+  after.town.meetings[0].appointment = appointments.Appointment {
+    square: helpers.at("P10"),
+    start: 1,
+  }
+
+  saved_state.run_rules(before, after, edit tx)
+  expect tx.broken_rule is not none
 }
