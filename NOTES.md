@@ -16,3 +16,46 @@
    nor loses a basket or a cowrie.
 6. The day's report has every trade and every missed connection.
 7. Nobody else can use my canoe, and what I'm told has happened survives a crash.
+
+## Other rules that a player would notice
+**Loads and paddling**
+- A basket of fish weighs 10 kg, produce 15 kg and a meal 5 kg. A trader's canoe carries 100 kg, and a
+  customer's 75 kg. A new trader has 60 cowries. Nothing spoils.
+- A canoe has 6 strokes a turn with up to 30 kg aboard, 4 with up to 70 kg, and otherwise 3. Entering a
+  square takes 2 strokes, or 1 with the current, or 3 against it or into hyacinth.
+- A resting canoe in the current drifts a square a turn. A raft drifts as the canoe that's tied to
+  nobody does, so tying up never drags the other canoe. A rope slips once its canoes stop touching.
+
+**Trading**
+- Offers trade at the end of a turn, at the seller's price. An offer to buy takes up to 3 baskets a
+  turn. Private bargains go first, and then the cheapest seller serves the highest bidder.
+- Any touching hull with room hands a basket on, tied or not, and isn't asked or paid.
+- A new offer replaces the trader's earlier one for the same good and partner. Offers end at dusk.
+- With another trader you have to name a price. With anyone else, leaving it out takes up their offer.
+- A basket whose weight would make its buyer late for a meeting waits.
+- Landings and customers trade only with traders. Landings want more on a day that dawns with more
+  traders afloat. Their prices change each day.
+- A customer heads home after four hours. They come over to a trader within 7 squares who isn't
+  paddling, has the goods and asks at most 85% of what they'd pay.
+
+**Meetings**
+- A meeting lasts half an hour, is in still water and is over by dusk. Travel from one meeting to the
+  next is planned for a full load. Two canoes have one meeting at a time.
+- A customer accepts at once, but calls it off if someone else serves them first. A proposal to a
+  trader is planned with half an hour to spare, and lapses as soon as either couldn't keep it.
+- `go` ends a meeting that has begun.
+
+**Reports**
+- A missed connection is a proposal that lapsed or was turned down, a meeting that was called off or
+  had no trade, a private bargain that expired unfinished, or a buyer who went without. Withdrawing an
+  offer isn't one, and nor is calling off a meeting with someone you've traded with since agreeing it.
+- A report has one line for each seller, buyer and good, and is kept for seven days on the lake.
+
+**Coming and going**
+- The clock stands still while nobody is connected. Nothing can be done in the turn after dusk.
+- A disconnected trader's canoe stays for an hour on the lake, or until its last meeting ends, and its
+  offers stand meanwhile. It comes back where it was, with all that it had.
+- A line that isn't a way to sign in closes the connection, until the player has signed in. So does a
+  minute's silence, or 30 minutes' afterward, and a line of over 256 bytes.
+- The quotas are 100 traders afloat, 100,000 names, and 200 joins an hour from an address. A trader has
+  8 offers and 4 unanswered proposals, and after a burst of 40 lines is slowed to 5 a second.
