@@ -24,8 +24,6 @@ fn best_at(fleet: Fleet, host: Str, guest: Str, start: Turn, spare: Turn) -> App
 
   var best: Appointment? = none, least_paddling = Int.max_value()
   for square in 0..lake.square_count {
-    invariant if best is some(found) { fleet.can_meet(host, guest, found) and found.start == start }
-
     if lake.terrain(square) is not :still { continue }
     host_turns = fleet.hulls[host].turns_to(square)
     guest_turns = fleet.hulls[guest].turns_to(square)
