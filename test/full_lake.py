@@ -33,6 +33,7 @@ class Client:
 async def trade_until_dusk(client, position):
     """Fills the trader's quotas of offers and proposals, in one crowd at the acadja."""
     client.send("go acadja")
+    await client.read_through("You reach C2.")  # Tying up sooner would stop the canoe short.
     client.send("buy 999 fish at 1" if position % 2 else "sell 999 fish at 1")
     for step in range(1, 5):
         ahead, behind = NAMES[(position + step) % 100], NAMES[position - step]
