@@ -14,28 +14,80 @@ pub type Fleet { pub readonly now: Turn = 0, pub readonly hulls: Map<Text, Hull>
   // Every canoe can still keep all of its appointments.
   claim every _, hull in @hulls { hull.is_on_time(@now) }
 
+  // While a hull is on the lake, it keeps its kind, and so its load limit. Only a turn moves it,
+  // and only a sale changes what it holds.
+  claim every method { keeps_kinds(old @hulls, @hulls) }
+  claim every method except [advance] { keeps_squares(old @hulls, @hulls) }
+  claim every method except [pass_basket] { keeps_holdings(old @hulls, @hulls) }
+
+  // No hull vanishes, and an appointment is dropped only by time or by calling it off.
+  claim every method except [haul_out] {
+    every name, _ in old @hulls { @hulls.has(name) }
+  }
+  claim every method except [advance, release] { keeps_appointments(old @hulls, @hulls) }
+
+  // Nor can a canoe be kept on time by putting the clock back.
+  claim every method except [advance, begin_day] { @now == old @now }
+
 pub Fleet is store.Row
+
+// The limits in plain numbers, so that a slip in how a load is weighed can't hide an overload.
+pub proof fn no_canoe_is_overloaded(fleet: Fleet, name: Text) {
+  require fleet.hulls.has(name)
+
+  spec hull = fleet.hulls[name]
+  spec kilos = 10 * hull.cargo.fish + 15 * hull.cargo.produce + 5 * hull.cargo.meals
+
+  claim kilos == hull.cargo.kilos()
+  claim if hull.kind is :trader { kilos <= 100 }
+  claim if hull.kind is :customer { kilos <= 75 }
+}
 
 pub fn Fleet.new() -> Fleet { Fleet {} }
 
 pub fn Fleet.launch(edit self, name: Str, take hull: Hull) {
   require not @hulls.has(name), not hull.is_overloaded(), hull.diary.is_empty()
+  claim @hulls.get(name) == old hull
+  claim every other: Text {
+    other == name or @hulls.get(other) == (old @hulls).get(other)
+  }
 
   @hulls[name] = hull
 }
 
 pub fn Fleet.haul_out(edit self, name: Str) {
   require @hulls.get(name)?.diary.is_empty() else true
+  claim not @hulls.has(name)
+  claim every other: Text {
+    other == name or @hulls.get(other) == (old @hulls).get(other)
+  }
 
   @hulls.retain((other, _) => other != name)
 }
 
-// While a hull is on the lake, only `pass_basket` changes what it holds.
-spec fn have_same_holdings(before: Map<Text, Hull>, after: Map<Text, Hull>) -> Bool {
+spec fn keeps_kinds(before: Map<Text, Hull>, after: Map<Text, Hull>) -> Bool {
   every name, earlier in before {
-    after.get(name) is some(later)
-      and later.cargo == earlier.cargo
-      and later.cowries == earlier.cowries
+    if after.get(name) is some(later) { later.kind == earlier.kind }
+  }
+}
+
+spec fn keeps_squares(before: Map<Text, Hull>, after: Map<Text, Hull>) -> Bool {
+  every name, earlier in before {
+    if after.get(name) is some(later) { later.square == earlier.square }
+  }
+}
+
+spec fn keeps_holdings(before: Map<Text, Hull>, after: Map<Text, Hull>) -> Bool {
+  every name, earlier in before {
+    if after.get(name) is some(later) {
+      later.cargo == earlier.cargo and later.cowries == earlier.cowries
+    }
+  }
+}
+
+spec fn keeps_appointments(before: Map<Text, Hull>, after: Map<Text, Hull>) -> Bool {
+  every name, earlier in before {
+    every booked in earlier.diary { after.get(name) is some(later) and later.diary.has(booked) }
   }
 }
 
@@ -45,7 +97,7 @@ spec fn have_same_holdings(before: Map<Text, Hull>, after: Map<Text, Hull>) -> B
 // allow.
 pub fn Fleet.advance(edit self, wishes: Map<Text, Square>) {
   require @now < clock.dusk
-  claim have_same_holdings(old @hulls, @hulls)
+  claim @now == old @now + 1
 
   // An appointment leaves a diary only when it's over.
   claim every name, hull in old @hulls {
@@ -79,13 +131,7 @@ pub fn Fleet.can_meet(self, host: Str, guest: Str, wanted: Appointment) -> Bool 
 
 pub fn Fleet.book(edit self, host: Str, guest: Str, wanted: Appointment) {
   require @can_meet(host, guest, wanted)
-  claim have_same_holdings(old @hulls, @hulls)
-
-  // Both have the new appointment, and nobody loses an earlier one.
   claim @hulls[host].diary.has(wanted) and @hulls[guest].diary.has(wanted)
-  claim every name, hull in old @hulls {
-    every booked in hull.diary { @hulls[name].diary.has(booked) }
-  }
 
   @hulls[host].book(@now, wanted)
   @hulls[guest].book(@now, wanted)
@@ -93,7 +139,6 @@ pub fn Fleet.book(edit self, host: Str, guest: Str, wanted: Appointment) {
 
 pub fn Fleet.release(edit self, name: Str, unwanted: Appointment) {
   require @hulls.has(name)
-  claim have_same_holdings(old @hulls, @hulls)
   claim every owner, hull in old @hulls {
     every booked in hull.diary {
       @hulls[owner].diary.has(booked) or (owner == name and booked == unwanted)
