@@ -97,7 +97,14 @@ spec fn keeps_appointments(before: Map<Text, Hull>, after: Map<Text, Hull>) -> B
 // allow.
 pub fn Fleet.advance(edit self, wishes: Map<Text, Square>) {
   require @now < clock.dusk
+  proved require every name, hull in @hulls {
+    wishes.get(name) is some(wish) and hull.can_move_to(wish)
+  }
+
   claim @now == old @now + 1
+
+  // No canoe goes farther than it could paddle with its load, even to keep an appointment.
+  claim every name, hull in old @hulls { hull.can_move_to(@hulls[name].square) }
 
   // An appointment leaves a diary only when it's over.
   claim every name, hull in old @hulls {

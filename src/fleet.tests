@@ -1,4 +1,5 @@
 import ./helpers { at, fleet_of }
+import ./routes
 
 fn fish(seller: Str, buyer: Str, price: Price = 7) -> Sale {
   Sale { seller, buyer, good: :fish, price }
@@ -56,9 +57,11 @@ test "a canoe that would rather stay is taken to its appointment, and kept there
   var fleet = fleet_of([("ann", "C2", 8), ("bob", "F2", 0)]), track = List<Text>()
   fleet.book("ann", "bob", appointment("F2", 4))
   for _ in 0..11 {
-    fleet.advance(Map.of(fleet.hulls.keys(), name => (name, at("C2"))))
+    wishes =
+      fleet.hulls.map((name, hull) => (name, routes.toward(hull.pace(), hull.square, at("C2"))))
+    fleet.advance(Map.of_pairs(wishes))
     track.push(lake.label(fleet.hulls["ann"].square))
   }
 
-  expect track.join(" ") == "C2 D2 E2 F2 F2 F2 F2 F2 F2 F2 C2"
+  expect track.join(" ") == "C2 D2 E2 F2 F2 F2 F2 F2 F2 F2 E2"
 }

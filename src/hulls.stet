@@ -33,7 +33,21 @@ table pace_with(kilos: Int) -> Pace {
   else    => :heavy
 }
 
-pub fn Hull.pace(self) -> Pace { pace_with(@cargo.kilos()) }
+pub fn Hull.pace(self) -> Pace {
+  claim result.strokes == strokes_with(@cargo.kilos())
+
+  pace_with(@cargo.kilos())
+}
+
+spec fn strokes_with(kilos: Int) -> Int {
+  if kilos <= 30 { 6 } else if kilos <= 70 { 4 } else { 3 }
+}
+
+// Whether one turn could take the canoe there, with its present load. That covers drifting too,
+// since even a heavy canoe can reach any water beside it.
+pub spec fn Hull.can_move_to(self, square: Square) -> Bool {
+  routes.can_paddle(@square, square, strokes_with(@cargo.kilos()))
+}
 
 pub fn Hull.turns_to(self, goal: Square) -> Int { routes.turns(@pace(), @square, goal) }
 
@@ -70,6 +84,9 @@ pub fn Hull.book(edit self, now: Turn, wanted: Appointment) {
 // Moves to `wish`, unless that would make the canoe late. Then it heads for its appointment.
 pub fn Hull.take_turn(edit self, now: Turn, wish: Square) {
   require now < clock.dusk, @is_on_time(now)
+  proved require @can_move_to(wish)
+  claim (old self).can_move_to(@square)
+  claim if (old @diary).is_empty() { @square == wish }
   claim @is_on_time(now + 1)
   claim self == Hull { ..old self, square: @square, diary: @diary }
   claim every booked in old @diary { @diary.has(booked) or booked.end() == now + 1 }

@@ -32,6 +32,9 @@ pub fn set_course(edit town: Town, name: Str, place: Str) -> Square {
 
 // Where a hull would be after this turn, if left to its helm.
 pub fn next_square(town: Town, name: Str) -> Square {
+  require town.fleet.hulls.has(name)
+  claim town.fleet.hulls[name].can_move_to(result)
+
   hull = town.fleet.hulls[name]
   if town.helms.get(name) is some(:paddling(goal)) {
     return routes.toward(hull.pace(), hull.square, goal)
@@ -48,7 +51,8 @@ pub fn next_square(town: Town, name: Str) -> Square {
 
 // Moves every canoe, and the clock, on by one turn.
 pub fn advance(edit town: Town, edit news: News) {
-  wishes = Map.of(town.fleet.hulls.keys(), name => (name, next_square(town, name)))
+  var wishes = Map<Text, Square>()
+  for name, _ in town.fleet.hulls { wishes[name] = next_square(town, name) }
   town.fleet.advance(wishes)
   rafts.slip_stretched_ropes(edit town, edit news)
 

@@ -9,6 +9,14 @@ test "a canoe paddles to the nearest side of a landing, and stays there" {
   expect square_of(town, "ann") == "C2"
 }
 
+test "a load of over 30 kg slows a canoe, and one of over 70 kg slows it more" {
+  (fish, reached) = each((3, "K6"), (4, "J6"), (7, "J6"), (8, "I6"))
+  var town = town_of([("ann", "H6", fish)])
+  _ = set_course(edit town, "ann", "k6")
+  _ = play(edit town, 1)
+  expect square_of(town, "ann") == reached
+}
+
 test "a resting canoe drifts round with the current" {
   var town = town_of([("ann", "N3", 0)])
   _ = play(edit town, 3)

@@ -9,8 +9,52 @@ pub table Pace | strokes: Int {
   heavy        | 3
 }
 
+// What a canoe may do with so many strokes, as NOTES.md has it: go from square to square across
+// their sides, on water all the way.
+pub spec fn can_paddle(from: Square, to: Square, strokes: Int) -> Bool {
+  decreases max(strokes, 0)
+
+  from == to or any heading: Direction {
+    lake.neighbor(from, heading) is some(next)
+      and lake.is_water(next)
+      and effort(next, heading) <= strokes
+      and can_paddle(next, to, strokes - effort(next, heading))
+  }
+}
+
+spec fn effort(square: Square, heading: Direction) -> Int {
+  match lake.terrain(square) {
+    :current(flow) if flow == heading => 1
+    :current(flow) if flow.across == -heading.across and flow.down == -heading.down => 3
+    :hyacinth => 3
+    else => 2
+  }
+}
+
+// A canoe never jumps, or runs aground.
+pub proof fn paddling_stays_near(from: Square, to: Square, strokes: Size) {
+  require can_paddle(from, to, strokes)
+  claim lake.distance(from, to) <= strokes
+  claim from == to or lake.is_water(to)
+
+  prove every heading: Direction {
+    if lake.neighbor(from, heading) is some(next)
+        and lake.is_water(next)
+        and effort(next, heading) <= strokes
+        and can_paddle(next, to, strokes - effort(next, heading)) {
+      lake.distance(from, to) <= strokes and lake.is_water(to)
+    }
+  } by {
+    if lake.neighbor(from, heading) is some(step) {
+      paddling_stays_near(step, to, strokes - effort(step, heading))
+    }
+  }
+}
+
 // The strokes that it takes to enter a square on this heading, or none if it isn't water.
 fn strokes_into(square: Square, heading: Direction) -> Int? {
+  claim result == if lake.is_water(square) { effort(square, heading) } else { none }
+
   match lake.terrain(square) {
     :still => 2
     :hyacinth => 3
@@ -22,6 +66,7 @@ fn strokes_into(square: Square, heading: Direction) -> Int? {
 // Where these strokes can take a canoe. A square may be listed more than once.
 fn within_strokes(from: Square, strokes: Int) -> List<Square> {
   claim terminates
+  claim every to: Square { result.has(to) == can_paddle(from, to, strokes) }
 
   var reached: List<Square> = [from]
   for heading in Direction.all {
@@ -69,10 +114,12 @@ pub fn turns(pace: Pace, from: Square, to: Square) -> Int { charts[Int(pace)][fr
 
 // Where a canoe is after one turn on a quickest route.
 pub fn toward(pace: Pace, from: Square, to: Square) -> Square {
+  claim can_paddle(from, result, pace.strokes)
   claim result == to or 0 < turns(pace, result, to) < turns(pace, from, to)
 
+  if from == to { return to }
   turns_left = turns(pace, from, to) - 1
-  if from == to or turns_left <= 0 { return to }
-  within_strokes(from, pace.strokes).first_where(next => turns(pace, next, to) == turns_left)
+  within_strokes(from, pace.strokes)
+      .first_where(next => next == to or (turns_left > 0 and turns(pace, next, to) == turns_left))
     else panic("all of the water is connected")
 }
