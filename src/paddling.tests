@@ -10,11 +10,13 @@ test "a canoe paddles to the nearest side of a landing, and stays there" {
 }
 
 test "a load of over 30 kg slows a canoe, and one of over 70 kg slows it more" {
-  (fish, reached) = each((3, "K6"), (4, "J6"), (7, "J6"), (8, "I6"))
+  (fish, turns) = each((3, 1), (4, 2), (7, 2), (8, 3))
   var town = town_of([("ann", "H6", fish)])
   _ = set_course(edit town, "ann", "k6")
-  _ = play(edit town, 1)
-  expect square_of(town, "ann") == reached
+  for turn in 1..=turns {
+    _ = play(edit town, 1)
+    expect (square_of(town, "ann") == "K6") == (turn == turns)
+  }
 }
 
 test "a resting canoe drifts round with the current" {

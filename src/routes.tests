@@ -28,6 +28,15 @@ test "paddling reaches any water from any other in the charted time" {
   }
 }
 
+test "the chart's one-turn crossings are just those that a turn's strokes allow" {
+  pace = each(Pace.all)
+  for from in 0..square_count {
+    if not lake.is_water(from) { continue }
+    nearby = within_strokes(from, pace.strokes)
+    for to in 0..square_count { expect (turns(pace, from, to) <= 1) == nearby.has(to) }
+  }
+}
+
 test "a lighter canoe is never slower, and a detour is never quicker" {
   pace = each(Pace.all)
   for from in 0..square_count {
