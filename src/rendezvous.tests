@@ -29,3 +29,12 @@ test "a meeting goes before an earlier promise only if there's time to get back"
   fleet.book(each("ann", "bob"), "cy", Appointment { square: at("C2"), start: promised })
   expect plan(fleet) == if promised == 7 { "C2 06:05" } else { "C2 07:00" }
 }
+
+test "canoes that are together in hyacinth or the current meet in the still water beside it" {
+  (label, meeting) = each(("I4", "H4 06:05"), ("H3", "H2 06:05"))
+  expect plan(fleet_of([("ann", label, 9), ("bob", label, 9)])) == meeting
+}
+
+test "a meeting that's put off is still where there's least paddling" {
+  expect plan(fleet_of([("ann", "H6", 0), ("bob", "K6", 9)]), 72) == "K6 12:00"
+}
