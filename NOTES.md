@@ -28,7 +28,8 @@
 
 **Trading**
 - Offers trade at the end of a turn, at the seller's price. An offer to buy takes up to 3 baskets a
-  turn. Private bargains go first, and then the cheapest seller serves the highest bidder.
+  turn. Private bargains, in which either side names the other, go first. Then the cheapest seller
+  serves the highest bidder, and of two equal offers the older goes first.
 - Any touching hull with room hands a basket on, tied or not, and isn't asked or paid.
 - A new offer replaces the trader's earlier one for the same good and partner. Offers end at dusk.
 - With another trader you have to name a price. With anyone else, leaving it out takes up their offer.

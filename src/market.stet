@@ -62,14 +62,23 @@ pub fn withdraw(edit town: Town, name: Str, good: Good?) -> Int {
 // Private bargains go first. Then the cheapest seller serves the highest bidder, oldest first.
 pub fn trade(edit town: Town, edit news: News) {
   positions = List.filled_by(town.offers.size, at => at).sorted_by(at => priority(town.offers[at]))
+  asks = positions.filter(at => town.offers[at].side is :sell)
   bids = positions.filter(at => town.offers[at].side is :buy)
   var allowances = List.filled(town.offers.size, baskets_per_turn)
-  for ask in positions.filter(at => town.offers[at].side is :sell) {
-    serve_bids(edit town, edit news, ask, bids, edit allowances)
+  for is_private_round in [true, false] {
+    for ask in asks {
+      suitors =
+        bids.filter(bid => is_private(town.offers[ask], town.offers[bid]) == is_private_round)
+      if not suitors.is_empty() {
+        serve_bids(edit town, edit news, ask, suitors, edit allowances)
+      }
+    }
   }
 
   town.offers.retain(offer => offer.baskets > 0)
 }
+
+fn is_private(ask: Offer, bid: Offer) -> Bool { ask.partner is not none or bid.partner is not none }
 
 fn priority(offer: Offer) -> (Bool, Int) {
   (offer.partner is none, if offer.side is :sell { offer.price } else { -offer.price })

@@ -48,6 +48,51 @@ test "the cheaper seller gets the sale" {
   expect town.holdings("bob") == (0, 24) and town.holdings("ann") == (1, 20)
 }
 
+test "the higher bidder gets the basket, and of two equal ones the earlier" {
+  (bid, winner) = each((6, "cy"), (5, "bob"))
+  var town = town_of([("ann", "I2", 1), ("bob", "I2", 0), ("cy", "I2", 0)])
+  say(edit town, ["ann: sell 1 fish at 4", "bob: buy 1 fish at 5", "cy: buy 1 fish at {bid}"])
+  _ = play(edit town, 1)
+  expect town.holdings(winner) == (1, 16)
+}
+
+test "a seller's last basket goes to a private bargain, and not to a higher bidder" {
+  (ask, bid) =
+    each(("to bob at 5", "from ann at 5"), ("to bob at 5", "at 5"), ("at 5", "from ann at 5"))
+  var town = town_of([("ann", "I2", 1), ("bob", "I2", 0), ("cy", "I2", 0)])
+  say(edit town, ["ann: sell 1 fish at 4", "cy: buy 1 fish at 9"])
+  say(edit town, ["ann: sell 1 fish {ask}", "bob: buy 1 fish {bid}"])
+  _ = play(edit town, 1)
+  expect town.holdings("bob") == (1, 15)
+}
+
+test "a buyer's last room goes to a private bargain, and not to a cheaper seller" {
+  var town = town_of([("ann", "I2", 1), ("bob", "I2", 9), ("cy", "I2", 1)])
+  say(edit town, ["cy: sell 1 fish at 4", "bob: buy 1 fish at 4"])
+  say(edit town, [
+    "ann: sell 1 fish {each("to bob at 5", "at 5")}",
+    "bob: buy 1 fish from ann at 5",
+  ])
+  _ = play(edit town, 1)
+  expect town.holdings("ann") == (0, 25) and town.holdings("cy") == (1, 20)
+}
+
+test "an offer to buy takes three baskets a turn in all, however many sellers there are" {
+  var town = town_of([("ann", "I2", 2), ("bob", "I2", 5), ("cy", "I2", 0)])
+  say(edit town, [
+    "ann: sell 2 fish {each("", "to cy")} at 1",
+    "bob: sell 5 fish at 2",
+    "cy: buy 7 fish at 2",
+  ])
+  _ = play(edit town, 1)
+  expect town.holdings("cy") == (3, 16)
+}
+
+test "an offer can't be made to oneself, or to someone who isn't on the lake" {
+  var town = town_of([("ann", "I2", 1)])
+  expect say(edit town, ["ann: sell 1 fish to {each("ann", "nobody")} at 5"]) fails Refusal { .. }
+}
+
 test "nobody trades on an offer that's private, too dear, for another good or withdrawn" {
   var town = town_of([("ann", "I2", 1), ("bob", "I2", 0), ("cy", "I2", 0)])
   say(edit town, ["ann: sell 1 fish at 5", "bob: buy 1 fish at 5"])
