@@ -1,9 +1,10 @@
 // Takes offers, and trades on those that agree whenever a chain of hulls joins their owners.
-import ./chains
-import ./fleet { Hitch, Sale }
+import ./chains { Reach }
+import ./fleet { Fleet, Hitch, Sale }
 import ./goods { Good, Price }
 import ./lake
-import ./news { News }
+import ./ledger
+import ./news { News, Trade }
 import ./offers { Offer, Side }
 import ./refusal { Refusal }
 import ./town { Town }
@@ -59,14 +60,32 @@ pub fn withdraw(edit town: Town, name: Str, good: Good?) -> Int {
 
 // ## Trading
 
-// Private bargains go first. Then the cheapest seller serves the highest bidder, oldest first.
 pub fn trade(edit town: Town, edit news: News) {
+  // Nobody trades on terms that they didn't offer, or more baskets in all than they offered.
+  claim ledger.are_agreed(old town.offers, old news.trades, news.trades)
+  claim ledger.offers_add_up(old town.offers, town.offers, old news.trades, news.trades)
+
+  // Every basket and cowrie that changes hands is reported, and nothing else is.
+  claim ledger.holdings_add_up(old town.fleet, town.fleet, old news.trades, news.trades)
+
+  fill_offers(edit town, edit news)
+  town.offers.retain(offer => offer.baskets > 0)
+}
+
+// Private bargains go first. Then the cheapest seller serves the highest bidder, oldest first.
+fn fill_offers(edit town: Town, edit news: News) {
+  claim is_fair(old town, town, old news.trades, news.trades)
+
   positions = List.filled_by(town.offers.size, at => at).sorted_by(at => priority(town.offers[at]))
   asks = positions.filter(at => town.offers[at].side is :sell)
   bids = positions.filter(at => town.offers[at].side is :buy)
   var allowances = List.filled(town.offers.size, baskets_per_turn)
   for is_private_round in [true, false] {
+    invariant is_fair(old town, town, old news.trades, news.trades)
+
     for ask in asks {
+      invariant is_fair(old town, town, old news.trades, news.trades)
+
       suitors =
         bids.filter(bid => is_private(town.offers[ask], town.offers[bid]) == is_private_round)
       if not suitors.is_empty() {
@@ -74,8 +93,18 @@ pub fn trade(edit town: Town, edit news: News) {
       }
     }
   }
+}
 
-  town.offers.retain(offer => offer.baskets > 0)
+// What holds at each step of trading, while every offer is still in its place.
+spec fn is_fair(before: Town, after: Town, earlier: [Trade], later: [Trade]) -> Bool {
+  ledger.are_agreed(before.offers, earlier, later)
+    and ledger.offers_add_up(before.offers, after.offers, earlier, later)
+    and ledger.holdings_add_up(before.fleet, after.fleet, earlier, later)
+    and after.offers.size == before.offers.size
+    and every at, offer in after.offers {
+      offer == Offer { ..before.offers[at], baskets: offer.baskets, was_warned: offer.was_warned }
+        and offer.baskets <= before.offers[at].baskets
+    }
 }
 
 fn is_private(ask: Offer, bid: Offer) -> Bool { ask.partner is not none or bid.partner is not none }
@@ -86,39 +115,84 @@ fn priority(offer: Offer) -> (Bool, Int) {
 
 // `ask` and `bids` are positions in the town's offers.
 fn serve_bids(edit town: Town, edit news: News, ask: Int, bids: [Int], edit allowances: [Int]) {
+  claim is_fair(old town, town, old news.trades, news.trades)
+
   Offer { owner: seller, good, .. } = copy town.offers[ask]
   var reach = chains.reach(town.fleet, seller, good)
   for bid in bids {
-    price = offers.agreed_price(town.offers[ask], town.offers[bid]) else continue
-    sale = Sale { seller, buyer: town.offers[bid].owner, good, price }
-    if not (town.is_trader(seller) or town.is_trader(sale.buyer)) { continue }
-    chain = reach.chain_to(sale.buyer) else continue
+    invariant is_fair(old town, town, old news.trades, news.trades)
 
-    due = min(allowances[bid], min(town.offers[ask].baskets, town.offers[bid].baskets))
-    var passed = 0
-    while passed < due {
-      town.fleet.pass_basket(sale, chain) catch hitch {
-        // If some baskets got through, the warning can wait for the next turn.
-        if passed == 0 {
-          for at in [ask, bid] { warn(edit town.offers[at], edit news, sale, hitch) }
-        }
-
-        break
-      }
-
-      passed += 1
-    }
-
+    passed = serve_bid(edit town, edit news, ask, bid, reach, allowances[bid])
     if passed == 0 { continue }
     allowances[bid] -= passed
-    for at in [ask, bid] {
-      town.offers[at].baskets -= passed
-      town.offers[at].was_warned = false
-    }
-
-    news.add_trade(sale, passed, chain)
     reach = chains.reach(town.fleet, seller, good)  // The buyer may now be too full to hand one on.
   }
+}
+
+// Returns how many baskets were sold.
+fn serve_bid(
+  edit town: Town,
+  edit news: News,
+  ask: Int,
+  bid: Int,
+  reach: Reach,
+  allowance: Int,
+) -> Int {
+  claim is_fair(old town, town, old news.trades, news.trades)
+
+  price = offers.agreed_price(town.offers[ask], town.offers[bid]) else return 0
+  sale = Sale {
+    seller: town.offers[ask].owner,
+    buyer: town.offers[bid].owner,
+    good: town.offers[ask].good,
+    price,
+  }
+
+  if not (town.is_trader(sale.seller) or town.is_trader(sale.buyer)) { return 0 }
+  chain = reach.chain_to(sale.buyer) else return 0
+
+  due = min(allowance, min(town.offers[ask].baskets, town.offers[bid].baskets))
+  if due == 0 { return 0 }
+  passed = hand_over(edit town.fleet, edit news, sale, chain, due) catch hitch {
+    warn(edit town.offers[ask], edit news, sale, hitch)
+    warn(edit town.offers[bid], edit news, sale, hitch)
+    return 0
+  }
+
+  fill(edit town.offers[ask], passed)
+  fill(edit town.offers[bid], passed)
+  passed
+}
+
+// Passes as many of the baskets that are due as it can, reports them and returns how many. It fails
+// only if none got through, since otherwise the warning can wait for the next turn.
+fn hand_over(edit fleet: Fleet, edit news: News, sale: Sale, chain: [Text], due: Int) -> Int
+    fails Hitch {
+  require due > 0
+  claim if succeeds {
+    1 <= result <= due and news.trades == old news.trades + [Trade { sale, baskets: result }]
+  }
+
+  claim if fails { news.trades == old news.trades }
+  claim ledger.holdings_add_up(old fleet, fleet, old news.trades, news.trades)
+
+  fleet.pass_basket(sale, chain)
+  var passed = 1
+  while passed < due {
+    invariant 1 <= passed <= due
+    invariant ledger.holdings_add_up(old fleet, fleet, [], [Trade { sale, baskets: passed }])
+
+    fleet.pass_basket(sale, chain) catch _ { break }
+    passed += 1
+  }
+
+  news.add_trade(sale, passed, chain)
+  passed
+}
+
+fn fill(edit offer: Offer, baskets: Int) {
+  offer.baskets -= baskets
+  offer.was_warned = false
 }
 
 fn warn(edit offer: Offer, edit news: News, sale: Sale, hitch: Hitch) {
