@@ -182,16 +182,7 @@ pub fn Fleet.pass_basket(edit self, sale: Sale, chain: [Text]) fails Hitch {
 
   spec before = old @hulls
 
-  // The basket goes from hull to touching hull, and overloads none of them on its way.
-  claim if succeeds { chain.first() == sale.seller and chain.last() == sale.buyer }
-  claim if succeeds {
-    every i in 1..chain.size {
-      before.get(chain[i - 1]) is some(giver)
-        and before.get(chain[i]) is some(taker)
-        and giver.touches(taker)
-        and taker.cargo.kilos() + sale.good.kilos <= taker.kind.max_kilos
-    }
-  }
+  claim if succeeds { is_unbroken(before, sale, chain) }
 
   // One basket is swapped for its price, and nobody else gains or loses anything.
   claim if succeeds {
@@ -204,6 +195,14 @@ pub fn Fleet.pass_basket(edit self, sale: Sale, chain: [Text]) fails Hitch {
   }
 
   claim if fails { identical(self, old self) }
+
+  // Given stock, cowries and a chain, only an appointment can stop a sale.
+  claim if before[sale.seller].cargo.count(sale.good) > 0
+      and before[sale.buyer].cowries >= sale.price
+      and is_unbroken(before, sale, chain) {
+    succeeds
+      or (fails :no_time and before[sale.seller].diary.size + before[sale.buyer].diary.size > 0)
+  }
 
   var seller = copy @hulls[sale.seller], buyer = copy @hulls[sale.buyer]
   if seller.cargo.count(sale.good) == 0 { fail Hitch.no_stock }
@@ -221,6 +220,16 @@ pub fn Fleet.pass_basket(edit self, sale: Sale, chain: [Text]) fails Hitch {
 
   @hulls[sale.seller] = seller
   @hulls[sale.buyer] = buyer
+}
+
+// Whether the basket would go from hull to touching hull, and overload none of them on its way.
+spec fn is_unbroken(afloat: Map<Text, Hull>, sale: Sale, chain: [Text]) -> Bool {
+  chain.first() == sale.seller and chain.last() == sale.buyer and every i in 1..chain.size {
+    afloat.get(chain[i - 1]) is some(giver)
+      and afloat.get(chain[i]) is some(taker)
+      and lake.touches(giver.square, taker.square)
+      and taker.cargo.kilos() + sale.good.kilos <= taker.kind.max_kilos
+  }
 }
 
 spec fn has_gained(before: Hull, after: Hull, good: Good, baskets: Int, cowries: Int) -> Bool {

@@ -7,10 +7,27 @@ import system
 import tasks
 import server/listener
 import server/saved_state
+import ./customers
+import ./fleet { Fleet }
+import ./landings
+import ./market
+import ./meetings
 import ./presence { Connections, Presence }
-import ./state { database }
+import ./state { database, State }
 import ./talk
 import ./ticker
+
+// No code gets round the market's claims, or drops an appointment without calling its meeting off.
+claim never uses Fleet.pass_basket except [market.trade]
+claim never uses Fleet.release except [meetings.call_off]
+
+// Launching puts a hull anywhere, with anything aboard, so it's only for arrivals and the dawn.
+claim never uses Fleet.launch except [
+  State.join,
+  State.resume,
+  customers.set_out,
+  landings.open_for_the_day,
+]
 
 type TurnLength = Duration where it >= 1ms
 
