@@ -13,6 +13,8 @@ import ./town { Town }
 
 // Returns the reply.
 pub fn perform(edit town: Town, edit news: News, name: Str, action: Action) -> Text {
+  claim if succeeds and (old town).can_keep_proposals() { town.can_keep_proposals() }
+
   if town.fleet.now == clock.dusk {
     fail Refusal("The market has closed. Dawn is a moment away.")
   }

@@ -10,6 +10,8 @@ import ./paddling
 import ./town { Town }
 
 pub fn found_town() -> Town {
+  claim result.can_keep_proposals()
+
   var town = Town {}, unheard = News {}
   begin_day(edit town, edit unheard)
   town
@@ -30,6 +32,8 @@ fn end_day(edit town: Town, edit news: News) {
 }
 
 pub fn play_turn(edit town: Town, edit news: News) {
+  claim if (old town).can_keep_proposals() { town.can_keep_proposals() }
+
   if town.fleet.now == clock.dusk { return begin_day(edit town, edit news) }
 
   paddling.advance(edit town, edit news)

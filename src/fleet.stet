@@ -146,11 +146,19 @@ pub fn Fleet.book(edit self, host: Str, guest: Str, wanted: Appointment) {
 
 pub fn Fleet.release(edit self, name: Str, unwanted: Appointment) {
   require @hulls.has(name)
+
+  // That appointment goes, and no other comes or goes.
   claim every owner, hull in old @hulls {
     every booked in hull.diary {
       @hulls[owner].diary.has(booked) or (owner == name and booked == unwanted)
     }
   }
+
+  claim every owner, hull in old @hulls {
+    every booked in @hulls[owner].diary { hull.diary.has(booked) }
+  }
+
+  claim not @hulls[name].diary.has(unwanted)
 
   var hull = copy @hulls[name]
   hull.diary.retain(booked => booked != unwanted)

@@ -70,6 +70,8 @@ pub fn cancel(edit town: Town, edit news: News, name: Str, other: Str) {
 }
 
 pub fn call_off(edit town: Town, edit news: News, name: Str, take meeting: Meeting) {
+  claim if (old town).can_keep_proposals() { town.can_keep_proposals() }
+
   other = meeting.partner_of(name)
   town.meetings.retain(it => it != meeting)
   if meeting.stage is not :proposed {

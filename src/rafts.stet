@@ -32,8 +32,7 @@ pub fn tie(edit town: Town, edit news: News, name: Str, other: Str) {
 }
 
 pub fn make_fast(edit town: Town, edit news: News, name: Str, other: Str) {
-  require leader(town, name) != leader(town, other)
-
+  if leader(town, name) == leader(town, other) { panic("a rope within one raft could make a loop") }
   town.helms[name] = :tied(other)
   news.tell(other, "{name} ties up to you.")
 }

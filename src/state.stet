@@ -47,8 +47,13 @@ pub State is saved_state.Stored {
       before.accounts,
       (_, earlier, later) => earlier is none or earlier?.key_hash == later?.key_hash,
     )
-    tx.guard_rule("a trader's name never passes to someone else", keys_are_kept)
+    kept_keys = tx.keeps_rule("a trader's name never passes to someone else", keys_are_kept)
+    proved require kept_keys
+
     tx.guard_rule("every proposed meeting can be reached", not after.town.has_stale_proposal())
+    if not tx.skips_proof {
+      proved require if before.town.can_keep_proposals() { after.town.can_keep_proposals() }
+    }
   }
 }
 
@@ -127,8 +132,8 @@ fn State.haul_out_absentees(edit self, connected: Set<Text>) {
     if not @town.fleet.hulls[name].diary.is_empty() { continue }
 
     @turns_absent.swap_remove(name)
-    edit account = @accounts.get_to_edit(name) else panic("every trader has an account")
-    account.ashore = @town.haul_out(edit news, name)
+    account = @accounts.get(name) else panic("every trader has an account")
+    @accounts.put(name, Account { ..account, ashore: @town.haul_out(edit news, name) })
     news.announce("{name} has left the lake.")
   }
 

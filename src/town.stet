@@ -54,6 +54,15 @@ pub fn Town.meetings_of(self, name: Str) -> List<Meeting> {
   own.sorted_by(meeting => meeting.appointment.start)
 }
 
+// Whether both parties could keep each proposal, along with their earlier appointments.
+pub spec fn Town.can_keep_proposals(self) -> Bool {
+  every meeting in @meetings {
+    if meeting.stage is :proposed {
+      @fleet.can_meet(meeting.host, meeting.guest, meeting.appointment)
+    }
+  }
+}
+
 fn is_stale(fleet: Fleet, meeting: Meeting) -> Bool {
   meeting.stage is :proposed
     and not fleet.can_meet(meeting.host, meeting.guest, meeting.appointment)
@@ -63,6 +72,8 @@ pub fn Town.has_stale_proposal(self) -> Bool { @meetings.any(meeting => is_stale
 
 // A proposal binds nobody, so any change to the fleet may put it out of reach.
 pub fn Town.drop_stale_proposals(edit self, edit news: News) {
+  claim @can_keep_proposals()
+
   for meeting in @meetings.filter(it => is_stale(@fleet, it)) {
     news.add_miss(meeting.parties(), "{meeting.host}'s proposal to meet {meeting.guest} lapsed.")
   }
