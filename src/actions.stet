@@ -15,6 +15,23 @@ import ./town { Town }
 pub fn perform(edit town: Town, edit news: News, name: Str, action: Action) -> Text {
   claim if succeeds and (old town).can_keep_proposals() { town.can_keep_proposals() }
 
+  // Nobody can make or withdraw another's offer, or set or change another's course.
+  claim every offer: Offer {
+    offer.owner == name or town.offers.has(offer) == (old town.offers).has(offer)
+  }
+
+  claim every other: Text {
+    other == name or town.course_of(other) == (old town).course_of(other)
+  }
+
+  // Only one of its two parties can call off a meeting that was agreed.
+  claim every meeting in old town.meetings {
+    meeting.stage is :proposed
+      or meeting.host == name
+      or meeting.guest == name
+      or town.meetings.has(meeting)
+  }
+
   if town.fleet.now == clock.dusk {
     fail Refusal("The market has closed. Dawn is a moment away.")
   }

@@ -29,6 +29,10 @@ claim never uses Fleet.launch except [
   landings.open_for_the_day,
 ]
 
+// Every command comes from a player who has signed in.
+claim never uses State.perform except [talk.respond]
+claim never uses talk.respond except [talk.handle_connection]
+
 type TurnLength = Duration where it >= 1ms
 
 data Options is cli.Cli {

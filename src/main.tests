@@ -35,6 +35,24 @@ test "a trader's key works after a power failure, and nobody else's does" {
   })
 }
 
+test "a key that's nearly right is refused just as any other is, and what follows isn't run" {
+  with_server(() => {
+    resume_ann = join("ann")
+    guesses: List<Text> = [
+      resume_ann[..resume_ann.size - 1],
+      "{resume_ann}0",
+      "resume ann 0",
+      "resume nobody 0",
+    ]
+    for i, guess in guesses {
+      expect send("thief-{i}", "{guess}\ngo acadja").lines()[2..]
+        == ["! That name and key don't match."]
+    }
+
+    expect send("ann", "look").contains("You're at I2, resting.")
+  })
+}
+
 test "a bad name can be corrected" {
   with_server(() => {
     for name in ["a", "f4", "abcdefghijklm", "zoé"] {

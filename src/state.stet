@@ -65,6 +65,8 @@ pub const database = saved_state.Database<State>.new()
 fn is_name(name: Str) -> Bool { 2 <= name.size <= 12 and name.bytes.all(c => c is 'a'..='z') }
 
 pub fn State.join(edit self, name: Str, key: Str) {
+  claim if succeeds { (old @accounts).row(name) is none }
+
   if not is_name(name) { fail Refusal("A name is 2 to 12 letters, from a to z.") }
   is_local = customers.names.has(name) or Landing.from_name(name) is not none
   if is_local or @accounts.has(name) { fail Refusal("That name is taken.") }
@@ -92,8 +94,28 @@ fn State.launch(edit self, name: Str, canoe: Hull) {
 }
 
 pub fn State.is_key_of(self, name: Str, key: Str) -> Bool {
+  claim result == (@accounts.row(name) is some(own) and own.key_hash == sha256.sha256(key))
+
   account = @accounts.get(name) else return false
   sha256.constant_time_eq(account.key_hash, sha256.sha256(key))
+}
+
+// Nothing that a player can look at depends on anyone's key, and nor does a refusal to show it.
+// This is only here to be proved.
+pub fn State.keeps_keys_secret(
+  edit self,
+  viewer: Str,
+  view: View,
+  owner: Str,
+  other_hash: [u8; 32],
+) -> Bool fails nothing {
+  claim result
+
+  account = @accounts.get(owner) else return true
+  before = @show(viewer, view) catch refusal { "! {refusal.reason}" }
+  @accounts.put(owner, Account { ..account, key_hash: other_hash })
+  after = @show(viewer, view) catch refusal { "! {refusal.reason}" }
+  before == after
 }
 
 // ## Playing

@@ -88,3 +88,52 @@ test "the store refuses a change that leaves a proposal out of reach" {
   saved_state.run_rules(before, after, edit tx)
   expect tx.broken_rule is not none
 }
+
+fn State.answer(edit self, name: Str, line: Str) -> Text {
+  var draft = copy self
+  reply = match protocol.parse(line) {
+    :view(view) => draft.show(name, view)
+    :action(action) => draft.perform(name, action)
+    :quit => ""
+  } catch refusal {
+    return "! {refusal.reason}"
+  }
+
+  self = draft
+  reply
+}
+
+// All that cy is sent while prying, after ann has typed `secrets`.
+fn seen_by_outsider(secrets: [Text]) -> List<Text> {
+  var state = State {}, seen = List<Text>()
+  for name in ["ann", "bob", "cy"] { state.join(name, "key") }
+  for secret in secrets { expect state.answer("ann", secret).starts_with("You offer") }
+
+  probes = [
+    "help",
+    "look",
+    "map",
+    "offers",
+    "offers fish",
+    "report",
+    "buy 1 fish from ann",
+    "sell 1 fish to ann",
+    "buy 1 fish from ann at 50",
+    "sell 1 fish to ann at 1",
+    "buy 1 fish at 50",
+    "sell 1 fish at 1",
+    "withdraw",
+    "meet ann",
+  ]
+  for probe in probes {
+    seen.push(state.answer("cy", probe))
+    state.play_turn(Set.of(state.town.traders()))
+  }
+
+  seen + [state.noticeboard.read_from(0, "cy")]
+}
+
+test "an outsider can't tell that one trader has an offer open to another" {
+  secret: Text = each("sell 1 fish to bob at 7", "buy 1 fish from bob at 7")
+  expect seen_by_outsider([secret]) == seen_by_outsider([])
+}

@@ -24,6 +24,12 @@ const greeting = """
 pub const options: listener.Options = listener.Options { shutdown_timeout: 4s }
 
 pub fn handle_connection(edit connection: listener.Connection) {
+  // A connection acts only for a name that it has just joined under, or has given the key of.
+  claim before State.resume(_, name) { State.is_key_of(_, name, _) returned true }
+  claim before respond(name, _) {
+    State.join(_, name, _) returned _ or State.is_key_of(_, name, _) returned true
+  }
+
   connection.send("{greeting}\n")
   player = sign_in(edit connection) else return
   play(edit connection, player.name)
@@ -63,6 +69,9 @@ fn slow_down(edit connection: listener.Connection, name: Str) {
 
 // Returns none if the player is leaving.
 fn respond(name: Str, line: [u8]) -> Text? {
+  claim before State.show(_, viewer, _) { viewer == name }
+  claim before State.perform(_, actor, _) { actor == name }
+
   match protocol.parse(line) {
     :view(view) => database.state().show(name, view)
     :action(action) => change(state => state.perform(name, action))

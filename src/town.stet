@@ -48,6 +48,10 @@ pub fn Town.is_trader(self, name: Str) -> Bool { @fleet.hulls.get(name)?.kind ==
 
 pub fn Town.traders(self) -> List<Text> { @fleet.hulls.keys().filter(name => @is_trader(name)) }
 
+pub spec fn Town.course_of(self, name: Text) -> Square? {
+  if @helms.get(name) is some(:paddling(goal)) { goal } else { none }
+}
+
 // Earliest first.
 pub fn Town.meetings_of(self, name: Str) -> List<Meeting> {
   own = @meetings.filter(meeting => meeting.host == name or meeting.guest == name)
