@@ -1,4 +1,9 @@
+import random { Rng }
+import ./appointments { Appointment }
+import ./goods { Cargo }
 import ./helpers { heard_by, play, say, town_of }
+import ./hulls { Hull }
+import ./plain_market
 
 fn Town.holdings(self, name: Str) -> (Int, Int) {
   (@fleet.hulls[name].cargo.fish, @fleet.hulls[name].cowries)
@@ -128,4 +133,53 @@ test "taking up an offer promises no more baskets than it's for" {
   say(edit town, ["ann: sell 9 fish to kitchen"])
   _ = play(edit town, 2)
   expect town.fleet.hulls["ann"].cargo.fish == 6 and town.offers.all(offer => offer.owner != "ann")
+}
+
+// Eight canoes on six squares, with little room, money or time to spare, and many offers.
+fn random_crowd(edit rng: Rng) -> Town {
+  names: List<Text> = ["ann", "bob", "cy", "di", "ed", "flo", "gus", "hal"]
+  var town = Town {}
+  for position, name in names {
+    town.fleet.launch(name, Hull {
+      kind: if position < 6 { :trader } else { :customer },
+      square: helpers.at("H5") + rng.below(3) + lake.width * rng.below(2),
+      cargo: Cargo {
+        fish: rng.below(if position < 6 { 7 } else { 4 }),
+        produce: rng.below(3),
+        meals: rng.below(3),
+      },
+      cowries: rng.below(20),
+    })
+  }
+
+  hurried = Appointment { square: helpers.at("K6"), start: 1 + rng.below(4) }
+  if town.fleet.can_meet("ann", "bob", hurried) { town.fleet.book("ann", "bob", hurried) }
+
+  for _ in 0..rng.below(40) {
+    town.offers.push(Offer {
+      owner: names[rng.below(8)],
+      side: Side.all[rng.below(2)],
+      good: Good.all[rng.below(3)],
+      baskets: 1 + rng.below(6),
+      price: 1 + rng.below(3),
+      partner: names.get(rng.below(20)),
+    })
+  }
+
+  town
+}
+
+test "a crowd makes exactly the trades that a plain model does" {
+  set_time_limit(120s)
+  var rng = random.new(1), trades = 0
+  for _ in 0..3000 {
+    var town = random_crowd(edit rng), news = News {}
+    expected = plain_market.settle(town)
+    trade(edit town, edit news)
+    expect news.trades == expected.trades and town.fleet.hulls == expected.hulls
+    expect town.offers.map(offer => Offer { ..offer, was_warned: false }) == expected.offers
+    trades += news.trades.size
+  }
+
+  expect trades > 3000
 }
