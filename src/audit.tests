@@ -1,0 +1,154 @@
+// Makes up commands, and audits what comes of them against NOTES.md. The audit has its own weights
+// and its own idea of touching, and works out for itself what each turn has to report.
+import random { Rng }
+import ./clock
+import ./customers
+import ./goods { Good }
+import ./hulls { Hull }
+import ./lake
+import ./news { News, Trade }
+import ./paddling
+import ./plain_market { pace_of, spare_kilos, squares_apart }
+import ./routes
+import ./town { Town }
+
+pub const traders: List<Text> = ["ann", "bob", "cy", "di", "ed"]
+
+pub fn one_of(edit rng: Rng, words: [Text]) -> Text { words[rng.below(words.size)] }
+
+pub fn random_command(town: Town, edit rng: Rng) -> Text {
+  trader = one_of(edit rng, traders)
+  anyone = one_of(edit rng, town.fleet.hulls.keys())
+  good = Good.all[rng.below(3)].name
+  lot = "{1 + rng.below(12)} {good}"
+  match rng.below(18) {
+    0 => "go {lake.label(rng.below(lake.square_count))}"
+    1 | 2 => "go {anyone}"
+    3 => "buy {lot} at {1 + rng.below(16)}"
+    4 => "sell {lot} at {1 + rng.below(22)}"
+    5 => "sell {lot} to {anyone}"
+    6 => "meet {anyone}"
+    7 => "meet {trader} after {clock.label(rng.below(clock.dusk))}"
+    8 | 9 | 10 => "accept {trader}"
+    11 => "cancel {anyone}"
+    12 => "tie {trader}"
+    13 => "buy {lot} from {anyone}"
+    14 => "buy {lot} from {trader} at {1 + rng.below(16)}"
+    15 => "sell {lot} to {trader} at {1 + rng.below(8)}"
+    16 => "tie {anyone}"
+    else => one_of(edit rng, ["untie", "withdraw {good}"])
+  }
+}
+
+fn baskets_gained(trade: Trade, name: Str) -> Int {
+  if trade.sale.buyer == name {
+    trade.baskets
+  } else if trade.sale.seller == name {
+    -trade.baskets
+  } else {
+    0
+  }
+}
+
+// Whatever a hull gained or lost is in one of the trades.
+fn audit_holdings(name: Str, earlier: Hull, hull: Hull, trades: [Trade]) {
+  expect earlier.cowries - hull.cowries
+    == trades.sum(trade => baskets_gained(trade, name) * trade.sale.price)
+  for good in Good.all {
+    gained =
+      trades.filter(trade => trade.sale.good == good).sum(trade => baskets_gained(trade, name))
+    expect hull.cargo.count(good) == earlier.cargo.count(good) + gained
+  }
+}
+
+// Where the current takes a hull that isn't paddling.
+fn drifted(town: Town, name: Str) -> Int {
+  var leader: Text = name
+  for _ in 0..town.helms.size {
+    :tied(next) = (town.helms.get(leader) else break) else break
+    leader = next
+  }
+
+  expect town.helms.get(leader) is not some(:tied(_))
+  square = town.fleet.hulls[name].square
+  next = square + match lake.symbol(town.fleet.hulls[leader].square) {
+    '>' => 1
+    '<' => -1
+    'v' => 18
+    '^' => -18
+    else => 0
+  }
+
+  if 0 <= next < 198 and squares_apart(square, next) == 1 and lake.is_water(next) {
+    next
+  } else {
+    square
+  }
+}
+
+// A hull follows its helm, unless it has to hurry to an appointment or stay at one.
+fn audit_move(before: Town, name: Str, square: Int) {
+  hull = before.fleet.hulls[name]
+  pace = pace_of(hull)
+  expect routes.turns(pace, hull.square, square) <= 1
+
+  if hull.diary.first() is some(next) {
+    wish = paddling.next_square(before, name)
+    if wish != next.square
+        and before.fleet.now + 1 + routes.turns(pace, wish, next.square) > next.start {
+      expect is_step_toward(hull, square, next.square)
+      return
+    }
+  }
+
+  if before.helms.get(name) is some(:paddling(goal)) {
+    expect is_step_toward(hull, square, goal)
+  } else {
+    expect square == drifted(before, name)
+  }
+}
+
+fn is_step_toward(hull: Hull, square: Int, goal: Int) -> Bool {
+  pace = pace_of(hull)
+  routes.turns(pace, square, goal) == max(routes.turns(pace, hull.square, goal) - 1, 0)
+}
+
+// What has to hold after every command and every turn.
+pub fn audit_town(town: Town) {
+  expect not town.has_stale_proposal()
+  for name, hull in town.fleet.hulls {
+    expect spare_kilos(hull) >= 0 and lake.is_water(hull.square) == (hull.kind is not :landing)
+
+    agreed = town.meetings_of(name).filter(meeting => meeting.stage is not :proposed)
+    expect hull.diary == agreed.map(meeting => meeting.appointment)
+    expect hull.diary.all(booked => booked.start > town.fleet.now or booked.square == hull.square)
+  }
+}
+
+// The town as a turn's trading begins. Customers come and go within a turn, so this can't be told
+// from how the turn ends.
+fn at_opening(before: Town) -> Town {
+  var town = copy before, unheard = News {}
+  paddling.advance(edit town, edit unheard)
+  customers.act(edit town, edit unheard)
+  town
+}
+
+// Returns the trades that were due.
+pub fn audit_turn(before: Town, after: Town) -> List<Trade> {
+  audit_town(after)
+  if after.day != before.day {
+    for name in after.traders() { expect after.fleet.hulls[name] == before.fleet.hulls[name] }
+    return []
+  }
+
+  outcome = plain_market.settle(at_opening(before))
+  for name, hull in after.fleet.hulls {
+    expect hull == outcome.hulls[name]
+    earlier = before.fleet.hulls.get(name) else continue
+    audit_move(before, name, hull.square)
+    audit_holdings(name, earlier, hull, outcome.trades)
+  }
+
+  outcome.trades
+}
