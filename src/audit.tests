@@ -3,14 +3,16 @@
 import random { Rng }
 import ./clock
 import ./customers
+import ./fleet { Fleet }
 import ./goods { Good }
 import ./hulls { Hull }
 import ./lake
 import ./news { News, Trade }
+import ./offers { Offer }
 import ./paddling
 import ./plain_market { pace_of, spare_kilos, squares_apart }
 import ./routes
-import ./town { Town }
+import ./town { Meeting, Town }
 
 pub const traders: List<Text> = ["ann", "bob", "cy", "di", "ed"]
 
@@ -134,15 +136,126 @@ fn at_opening(before: Town) -> Town {
   town
 }
 
-// Returns the trades that were due.
-pub fn audit_turn(before: Town, after: Town) -> List<Trade> {
+// ## Missed connections
+
+// Remembers the host and guest of each meeting who have traded since agreeing it.
+pub data Auditor { have_traded: Set<(Text, Text)> = Set() }
+
+fn ended_meetings(before: Town, after: Town) -> List<Meeting> {
+  before.meetings.filter(
+    meeting => not after.meetings.any(kept => kept == Meeting { ..meeting, stage: kept.stage })
+  )
+}
+
+// How an agreed meeting that has ended is reported, if it's a missed connection.
+fn Auditor.close(edit self, meeting: Meeting, ended_by: Str, now: Int) -> Text? {
+  if @have_traded.swap_remove((meeting.host, meeting.guest)) { return none }
+  if now < meeting.appointment.start {
+    return "{ended_by} called off meeting {meeting.partner_of(ended_by)}."
+  }
+
+  "{meeting.host} met {meeting.guest}, but nothing changed hands."
+}
+
+// A proposal may lapse only if it was out of reach in one of these fleets.
+fn lapse(meeting: Meeting, fleets: [Fleet]) -> Text {
+  expect fleets.any(fleet => not fleet.can_meet(meeting.host, meeting.guest, meeting.appointment))
+  "{meeting.host}'s proposal to meet {meeting.guest} lapsed."
+}
+
+fn Auditor.follow_meetings(
+  edit self,
+  before: Town,
+  opening: Town,
+  after: Town,
+  trades: [Trade],
+) -> List<Text> {
+  for meeting in before.meetings {
+    if meeting.stage is not :proposed
+        and trades.any(trade => meeting.parties().all(name => baskets_gained(trade, name) != 0)) {
+      @have_traded.add((meeting.host, meeting.guest))
+    }
+  }
+
+  var misses = List<Text>()
+  for meeting in ended_meetings(before, after) {
+    if meeting.stage is :proposed {
+      misses.push(lapse(meeting, [opening.fleet, after.fleet]))
+      continue
+    }
+
+    is_served = before.customers.has(meeting.guest)
+      and before.offers.all(offer => offer.owner != meeting.guest)
+    expect is_served or after.fleet.now == meeting.appointment.start + 6
+    if @close(meeting, meeting.guest, after.fleet.now) is some(miss) { misses.push(miss) }
+  }
+
+  misses
+}
+
+// An offer that trading left open stands until dusk, or until someone it names leaves.
+fn follow_offers(open: [Offer], after: Town) -> List<Text> {
+  var standing = List<Offer>(), misses = List<Text>()
+  for offer in open {
+    are_afloat =
+      after.fleet.hulls.has(offer.owner) and after.fleet.hulls.has(offer.partner else offer.owner)
+    if are_afloat and after.fleet.now < clock.dusk {
+      standing.push(Offer { ..offer, was_warned: false })
+    } else if offer.partner is not none {
+      misses.push("{offer.owner} never got to {offer.terms()}.")
+    } else if offer.side is :buy {
+      misses.push("{offer.owner} went without {offer.good.counted(offer.baskets)}.")
+    }
+  }
+
+  expect after.offers.map(offer => Offer { ..offer, was_warned: false }) == standing
+  misses
+}
+
+// ## Commands and turns
+
+// Returns the missed connections that the command has to report.
+pub fn Auditor.audit_command(
+  edit self,
+  before: Town,
+  after: Town,
+  name: Str,
+  command: Str,
+) -> List<Text> {
+  audit_town(after)
+  for owner, hull in before.fleet.hulls {
+    expect hull == Hull { ..after.fleet.hulls[owner], diary: hull.diary }
+  }
+
+  var misses = List<Text>()
+  for meeting in ended_meetings(before, after) {
+    other = meeting.partner_of(name)
+    is_called_off = meeting.parties().has(name)
+      and (command == "cancel {other}"
+        or (command.starts_with("go ") and meeting.has_begun(after.fleet.now)))
+    if meeting.stage is not :proposed {
+      expect is_called_off
+      if @close(meeting, name, after.fleet.now) is some(miss) { misses.push(miss) }
+    } else if is_called_off {
+      misses.push("{name} called off meeting {other}.")
+    } else {
+      misses.push(lapse(meeting, [after.fleet]))
+    }
+  }
+
+  misses
+}
+
+// Returns the trades and the missed connections that the turn has to report.
+pub fn Auditor.audit_turn(edit self, before: Town, after: Town) -> News {
   audit_town(after)
   if after.day != before.day {
     for name in after.traders() { expect after.fleet.hulls[name] == before.fleet.hulls[name] }
-    return []
+    return News {}
   }
 
-  outcome = plain_market.settle(at_opening(before))
+  opening = at_opening(before)
+  outcome = plain_market.settle(opening)
   for name, hull in after.fleet.hulls {
     expect hull == outcome.hulls[name]
     earlier = before.fleet.hulls.get(name) else continue
@@ -150,5 +263,10 @@ pub fn audit_turn(before: Town, after: Town) -> List<Trade> {
     audit_holdings(name, earlier, hull, outcome.trades)
   }
 
-  outcome.trades
+  gone_early = before.offers.filter(offer => not opening.offers.has(offer))
+  News {
+    trades: outcome.trades,
+    misses: @follow_meetings(before, opening, after, outcome.trades)
+      + follow_offers(gone_early + outcome.offers, after),
+  }
 }

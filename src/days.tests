@@ -1,6 +1,8 @@
 // Plays whole days with traders who act at random, and audits each turn from the outside.
-import ./audit { audit_town, audit_turn, one_of, random_command, traders }
-import ./helpers { say, town_of }
+import ./actions
+import ./audit { Auditor, one_of, random_command, traders }
+import ./helpers { town_of }
+import ./protocol
 
 // Returns how many trades there were, and on how many turns a meeting was in progress.
 fn play_at_random(seed: Int, turns: Int) -> (Int, Int) {
@@ -11,22 +13,22 @@ fn play_at_random(seed: Int, turns: Int) -> (Int, Int) {
     ("di", "N6", 0),
     ("ed", "P10", 10),
   ])
-  var rng = random.new(seed), trades = 0, meeting_turns = 0
+  var rng = random.new(seed), auditor = Auditor {}, trades = 0, meeting_turns = 0
   for _ in 0..turns {
     for _ in 0..rng.below(6) {
-      var draft = copy town
-      say(edit draft, ["{one_of(edit rng, traders)}: {random_command(town, edit rng)}"]) catch _ {
-        continue
-      }
-
+      (name, command) = (one_of(edit rng, traders), random_command(town, edit rng))
+      :action(action) = protocol.parse(command) else panic("that's not an action")
+      var draft = copy town, news = News {}
+      _ = actions.perform(edit draft, edit news, name, action) catch _ { continue }
+      expect news.misses.sorted() == auditor.audit_command(town, draft, name, command).sorted()
       town = draft
-      audit_town(town)
     }
 
     before = copy town
     var news = News {}
     play_turn(edit town, edit news)
-    expect news.trades == audit_turn(before, town)
+    due = auditor.audit_turn(before, town)
+    expect news.trades == due.trades and news.misses.sorted() == due.misses.sorted()
 
     trades += news.trades.size
     if town.meetings.any(meeting => meeting.has_begun(town.fleet.now)) { meeting_turns += 1 }

@@ -71,3 +71,37 @@ test "paddling away ends a meeting that has begun" {
   say(edit town, ["bob: go gardens"])
   expect town.meetings.is_empty() and town.fleet.hulls["ann"].diary.is_empty()
 }
+
+test "a sale either way saves a meeting from being missed, even if it's then called off" {
+  var town = town_of([("ann", "C2", 1), ("bob", "C2", 1)]), news = News {}
+  (seller, buyer) = each(("ann", "bob"), ("bob", "ann"))
+  say(edit town, ["ann: meet bob", "bob: accept ann"])
+  say(edit town, ["{seller}: sell 1 fish at 5", "{buyer}: buy 1 fish at 5"])
+  expect play(edit town, 1).trades.size == 1
+
+  if each(true, false) { cancel(edit town, edit news, "bob", "ann") }
+  expect news.misses.is_empty()
+    and play(edit town, 11).misses.is_empty()
+    and town.meetings.is_empty()
+}
+
+test "a proposal is reported as lapsed when its host or its guest leaves the lake" {
+  var town = three_traders(), news = News {}
+  say(edit town, ["ann: meet bob"])
+  _ = town.haul_out(edit news, each("ann", "bob"))
+  expect news.misses == ["ann's proposal to meet bob lapsed."] and town.meetings.is_empty()
+}
+
+test "a host waits for at most four answers at once" {
+  var town = town_of([
+    ("ann", "C2", 0),
+    ("bob", "C2", 0),
+    ("cy", "C2", 0),
+    ("di", "C2", 0),
+    ("ed", "C2", 0),
+    ("flo", "C2", 0),
+  ])
+  for guest in ["bob", "cy", "di", "ed"] { say(edit town, ["ann: meet {guest}"]) }
+  expect say(edit town, ["ann: meet flo"]) fails Refusal { .. }
+  say(edit town, ["bob: cancel ann", "ann: meet flo"])
+}
