@@ -138,8 +138,10 @@ fn at_opening(before: Town) -> Town {
 
 // ## Missed connections
 
-// Remembers the host and guest of each meeting who have traded since agreeing it.
-pub data Auditor { have_traded: Set<(Text, Text)> = Set() }
+pub data Auditor {
+  have_traded: Set<(Text, Text)> = Set(),  // Each host and guest who have, since agreeing to meet.
+  last_seen: Map<Text, Hull> = Map(),      // Each trader's canoe, even if it has left the lake.
+}
 
 fn ended_meetings(before: Town, after: Town) -> List<Meeting> {
   before.meetings.filter(
@@ -256,6 +258,7 @@ pub fn Auditor.audit_turn(edit self, before: Town, after: Town) -> News {
 
   opening = at_opening(before)
   outcome = plain_market.settle(opening)
+  for name in before.traders() { @last_seen[name] = outcome.hulls[name] }
   for name, hull in after.fleet.hulls {
     expect hull == outcome.hulls[name]
     earlier = before.fleet.hulls.get(name) else continue

@@ -1,4 +1,6 @@
+import random { Rng }
 import ./appointments
+import ./audit { Auditor, traders }
 import ./helpers { square_of }
 
 fn State.play_without_anyone(edit self, turns: Int) {
@@ -136,4 +138,110 @@ fn seen_by_outsider(secrets: [Text]) -> List<Text> {
 test "an outsider can't tell that one trader has an offer open to another" {
   secret: Text = each("sell 1 fish to bob at 7", "buy 1 fish from bob at 7")
   expect seen_by_outsider([secret]) == seen_by_outsider([])
+}
+
+// ## Random play
+
+// The lines that a day's report should have, given all that happened and when.
+fn expected_lines(events: [(Int, News)]) -> List<Text> {
+  trades = events.flat_map(((now, news)) => news.trades.map(trade => (now, trade)))
+  misses = events.flat_map(((now, news)) => news.misses.map(miss => (now, miss)))
+  var lines = List<Text>()
+  for _, alike in trades.group_by(
+    ((_, trade)) => "{trade.sale.seller} {trade.sale.buyer} {trade.sale.good.name}"
+  ) {
+    (first, sale) = (clock.label(alike[0].0), alike[0].1.sale)
+    baskets = alike.sum(((_, trade)) => trade.baskets)
+    cowries = alike.sum(((_, trade)) => trade.baskets * trade.sale.price)
+    lines.push(
+      "  {first} {sale.seller} sold {sale.good.counted(baskets)} to {sale.buyer} for {cowries}."
+    )
+  }
+
+  for miss, alike in misses.group_by(((_, text)) => Text(text)) {
+    lines.push(
+      "  {clock.label(alike[0].0)} {miss}{if alike.size > 1 { " ({alike.size} times)" } else { "" }}"
+    )
+  }
+
+  lines.sorted()
+}
+
+fn State.reported_lines(self) -> List<Text> {
+  var lines = List<Text>(), page = 1
+  loop {
+    text = @show("ann", :report(none, page))
+    for line in text.lines() {
+      if line.starts_with("  ") { lines.push(line) }
+    }
+
+    if not text.contains("For more") { return lines.sorted() }
+    page += 1
+  }
+}
+
+// `turns_away` has the players who aren't connected.
+data Game {
+  rng: Rng,
+  state: State = State {},
+  auditor: Auditor = Auditor {},
+  turns_away: Map<Text, Int> = Map(),
+  events: List<(Int, News)> = [],
+}
+
+fn Game.act_at_random(edit self) {
+  name = audit.one_of(edit @rng, traders)
+  before = copy @state.town
+  if @turns_away.has(name) {
+    if @rng.below(8) > 0 { return }
+    @turns_away.swap_remove(name)
+    @state.resume(name)
+    if not before.is_trader(name) {
+      expect @state.town.fleet.hulls[name] == @auditor.last_seen[name]
+    }
+  } else if @rng.below(20) == 0 {
+    @turns_away[name] = 0
+  } else {
+    command = audit.random_command(before, edit @rng)
+    _ = @state.answer(name, command)
+    misses = @auditor.audit_command(before, @state.town, name, command)
+    @events.push((before.fleet.now, News { misses }))
+
+    view = audit.one_of(edit @rng, ["look", "map", "offers"])
+    expect not @state.answer(name, view).starts_with("!")
+  }
+}
+
+fn Game.play_turn(edit self) {
+  before = copy @state.town
+  @state.play_turn(Set.of(traders.filter(name => not @turns_away.has(name))))
+  @events.push((@state.town.fleet.now, @auditor.audit_turn(before, @state.town)))
+
+  for _, edit turns in @turns_away { turns += 1 }
+  for name in before.traders() {
+    should_stay =
+      (@turns_away.get(name) else 0) < 12 or not @auditor.last_seen[name].diary.is_empty()
+    expect @state.town.is_trader(name) == should_stay
+  }
+}
+
+test "while traders come and go at random, each report has every trade and missed connection" {
+  set_time_limit(120s)
+  var sales = 0
+  for seed in 0..20 {
+    var game = Game { rng: random.new(seed) }
+    for name in traders { game.state.join(name, "key") }
+    for _ in 0..290 {
+      for _ in 0..game.rng.below(8) { game.act_at_random() }
+      game.play_turn()
+      if game.state.town.fleet.now < clock.dusk { continue }
+
+      lines = game.state.reported_lines()
+      expect lines == expected_lines(replace(edit game.events, []))
+      sales += lines.count(line => line.contains(" sold "))
+    }
+  }
+
+  // New traders have nothing to sell, so a day may pass without a trade.
+  expect sales > 100
 }
