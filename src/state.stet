@@ -148,7 +148,11 @@ pub fn State.play_turn(edit self, connected: Set<Text>) {
 fn State.haul_out_absentees(edit self, connected: Set<Text>) {
   var news = News {}
   for name in @town.traders() {
-    if connected.has(name) { continue }
+    if connected.has(name) {
+      @turns_absent.swap_remove(name)
+      continue
+    }
+
     @turns_absent.increment(name)
     if @turns_absent[name] < turns_of_grace { continue }
     if not @town.fleet.hulls[name].diary.is_empty() { continue }

@@ -21,6 +21,16 @@ test "an absent trader's canoe is hauled out after an hour, and comes back as it
   expect state.town.fleet.hulls["ann"] == canoe and square_of(state.town, "ann") == "C2"
 }
 
+// A new trader counts as connected only once the join is on disk, and a turn may come first.
+test "a turn that passes while a trader is joining doesn't shorten their hour of grace" {
+  var state = State {}
+  state.join("ann", "key")
+  state.play_without_anyone(1)
+  state.play_turn(Set.of(state.town.traders()))
+  state.play_without_anyone(11)
+  expect state.town.is_trader("ann")
+}
+
 test "a full lake takes nobody else until someone leaves" {
   var state = State {}
   state.join("ann", "key")
