@@ -70,6 +70,10 @@ pub fn perform(edit town: Town, edit news: News, name: Str, action: Action) -> T
 }
 
 fn make_offer(edit town: Town, edit news: News, owner: Str, order: Order) -> Text {
+  claim if succeeds {
+    town.offers.last() is some(made) and made.owner == owner and is_as_ordered(made, order)
+  }
+
   Order { side, baskets, good, audience } = order
   offer = match audience {
     :everyone(price) => Offer { owner, side, good, baskets, price }
@@ -89,6 +93,16 @@ fn make_offer(edit town: Town, edit news: News, owner: Str, order: Order) -> Tex
 
   market.call(edit town, edit news, offer)
   "You offer to {offer.terms()}.{advice_on(town, offer)}"
+}
+
+spec fn is_as_ordered(offer: Offer, order: Order) -> Bool {
+  offer.side == order.side and offer.good == order.good and match order.audience {
+    :everyone(price) =>
+      offer.partner is none and offer.baskets == order.baskets and offer.price == price
+    :partner(name, some(price)) =>
+      offer.partner == name and offer.baskets == order.baskets and offer.price == price
+    :partner(name, none) => offer.partner == name and offer.baskets <= order.baskets
+  }
 }
 
 // What a bargain still needs before any baskets can pass.

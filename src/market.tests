@@ -122,6 +122,15 @@ test "a trader has at most eight offers, though one can still be replaced" {
   say(edit town, ["ann: sell 1 fish to acadja at 98"])
 }
 
+test "replacing or withdrawing an offer leaves those for other goods and partners" {
+  var town = town_of([("ann", "I2", 1), ("bob", "I2", 0)])
+  say(edit town, ["ann: sell 1 fish at 5", "ann: sell 1 fish to bob at 4"])
+  say(edit town, ["ann: buy 1 meal at 3", "ann: buy 1 produce at 2"])
+  say(edit town, ["ann: buy 2 fish at 1", "ann: withdraw produce"])
+  expect town.offers.filter(offer => offer.owner == "ann").map(offer => offer.terms())
+    == ["sell 1 fish to bob at 4", "buy 1 meal at 3", "buy 2 fish at 1"]
+}
+
 test "a trader can't switch the price on a buyer who didn't name one" {
   var town = town_of([("ann", "I2", 1), ("bob", "I2", 0)])
   say(edit town, ["ann: sell 1 fish at 1", "ann: sell 1 fish at 20"])
