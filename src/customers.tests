@@ -58,3 +58,13 @@ test "every customer whom nobody serves is reported once, and is home by dusk" {
 
   expect town.fleet.hulls.size == Landing.all.size and town.customers.is_empty()
 }
+
+test "a customer whom nobody serves heads home after four hours" {
+  var town = town_of([])
+  _ = play(edit town, 48)
+  expect names[..early_risers].all(name => town.customers[name].leaves_at == 49)
+
+  // No household is over eight turns away for an empty canoe.
+  _ = play(edit town, 9)
+  expect names[..early_risers].all(name => not town.fleet.hulls.has(name))
+}

@@ -1,3 +1,4 @@
+import ./fleet { Sale }
 import ./helpers { play, say, town_of }
 
 fn Daybook.follow(edit self, edit town: Town, turns: Int) {
@@ -45,12 +46,34 @@ test "a long report's pages have each line once, and a repeat is counted" {
   expect daybook.report(1, 1, 4) fails Refusal { reason: "That report ends at page 3." }
 }
 
+// The acadja sells a basket to each of this many buyers.
+fn sales(count: Int) -> News {
+  News {
+    trades: List.filled_by(count, i => Trade {
+      sale: Sale { seller: "acadja", buyer: "buyer {i}", good: :fish, price: 2 },
+      baskets: 1,
+    }),
+  }
+}
+
+test "a busy day's pages have each trade once, and only traders are ranked" {
+  var daybook = Daybook()
+  daybook.record(town_of([]), sales(101))
+
+  pages = [1, 2, 3].map(page => daybook.report(1, 1, page))
+  expect pages.join("\n").count("to buyer {each(0..101)} for 2.") == 1
+  expect pages[0].lines()[0] == "Report for day 1: 101 baskets sold for 202 cowries."
+}
+
 test "a report is kept for a week" {
   var town = town_of([]), daybook = Daybook()
+  daybook.record(town, sales(1))
   daybook.follow(edit town, 7 * 145 - 1)
+  expect daybook.report(town.day, 1, 1).contains("acadja sold 1 fish")
   expect daybook.report(town.day, 1, 1).contains("went without")
 
   daybook.follow(edit town, 1)
   expect daybook.report(town.day, each(1, 9), 1) fails Refusal { .. }
   expect daybook.misses.count_under(1) == 0
+  expect daybook.trades.count_under(1) == 0 and not daybook.totals.has(1)
 }

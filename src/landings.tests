@@ -40,3 +40,13 @@ test "a trader's offers end with the day" {
   _ = play(edit town, 145)
   expect town.offers.all(offer => offer.owner != "ann")
 }
+
+fn wants_on_day_two(take town: Town) -> List<Int> {
+  _ = play(edit town, 145)
+  town.offers.filter(offer => offer.side is :buy).map(offer => Int(offer.baskets))
+}
+
+test "landings want a basket more of each good for each trader afloat at dawn" {
+  expect wants_on_day_two(town_of([("ann", "I2", 0), ("bob", "I2", 0)]))
+    == wants_on_day_two(town_of([])).map(baskets => baskets + 2)
+}
