@@ -179,3 +179,45 @@ test "an agreed meeting is still kept after a power failure" {
     expect seen.contains("Alongside: bob") and seen.contains("You're with bob until 07:00.")
   })
 }
+
+test "whatever fails, a meeting that was confirmed is booked, and never for just one party" {
+  with_server(() => {
+    keys = [join("ann"), join("bob")]
+    _ = send("ann", "meet bob after 17:00")
+    _ = receive("bob")
+    heard = simulate(() => send("bob", "accept ann"))
+
+    booked = keys.count(key => write_bytes(key, "{key}\n", 10s).bytes().contains("You'll meet"))
+    expect booked == 2 or (booked == 0 and not heard.contains("You'll meet"))
+  })
+}
+
+test "a trader with two connections is still present when one closes" {
+  with_server(() => {
+    _ = send("second", join("ann"))
+    _ = join("bob")
+    close("ann")
+    wait(2m)
+    expect not receive("second").contains("ann has left")
+    expect send("second", "look").contains("You're at I2")
+  })
+}
+
+test "silence closes a connection after a minute, or after half an hour once signed in" {
+  scenarios.run(main, settings: ["--listen", "127.0.0.1:8090", "--turn", "10m"], () => {
+    (line, limit) = each(("help", 1m), ("join ann", 30m))
+    _ = send("ann", line)
+    wait(limit - 10s)
+    expect not receive("ann").contains("silent for too long")
+    wait(20s)
+    expect receive("ann").ends_with("! You've been silent for too long. Goodbye.\n")
+  })
+}
+
+test "an address gets two hundred tries at joining" {
+  with_server(() => {
+    replies = send("ann", "{"join afi\n".repeat(200)}join ann")
+    expect replies.count("! That name is taken.") == 200
+    expect replies.ends_with("from your address. Try again later.\n")
+  })
+}
