@@ -5,6 +5,8 @@
   one square or on squares that share a side. Canoes never block each other.
 - It doesn't say whether a trader may be late. Here nobody can be: a canoe sets off by itself in time
   for a meeting, and the only way out is to call the meeting off.
+- It doesn't say whether a private bargain is a secret. Here only its partner sees it while it's open,
+  but the day's report shows it to everyone once it trades or expires.
 
 ## Rules that must always hold
 1. Goods pass only along an unbroken chain of touching boats or landings.
@@ -16,6 +18,7 @@
    nor loses a basket or a cowrie.
 6. The day's report has every trade and every missed connection.
 7. Nobody else can use my canoe, and what I'm told has happened survives a crash.
+8. No canoe moves farther in a turn than it could paddle with its load, even to keep a meeting.
 
 ## Other rules that a player would notice
 **Loads and paddling**
