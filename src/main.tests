@@ -121,6 +121,21 @@ test "the clock stands still while nobody is connected" {
   })
 }
 
+// Returns the names of as many traders as the lake holds, who have all joined.
+fn fill_lake() -> List<Text> {
+  names = List.filled_by(100, i => "x{Char('a' + u8(i / 10))}{Char('a' + u8(i % 10))}")
+  for name in names { _ = join(name) }
+  names
+}
+
+test "a newcomer gets onto a full lake that everyone has left" {
+  with_server(() => {
+    for name in fill_lake() { close(name) }
+    wait(2m)
+    expect send("ann", "join ann").contains("Welcome, ann.")
+  })
+}
+
 test "a flood of lines is slowed down, but all are answered" {
   with_server(() => {
     _ = join("ann")
