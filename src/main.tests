@@ -121,18 +121,61 @@ test "the clock stands still while nobody is connected" {
   })
 }
 
-// Returns the names of as many traders as the lake holds, who have all joined.
-fn fill_lake() -> List<Text> {
-  names = List.filled_by(100, i => "x{Char('a' + u8(i / 10))}{Char('a' + u8(i % 10))}")
+// Returns the names of the traders who have joined.
+fn join_crowd(size: Size) -> List<Text> {
+  names = List.filled_by(size, i => "x{Char('a' + u8(i / 10))}{Char('a' + u8(i % 10))}")
   for name in names { _ = join(name) }
   names
 }
 
 test "a newcomer gets onto a full lake that everyone has left" {
   with_server(() => {
-    for name in fill_lake() { close(name) }
+    for name in join_crowd(100) { close(name) }
     wait(2m)
     expect send("ann", "join ann").contains("Welcome, ann.")
+  })
+}
+
+type Departure = hang_up | power_failure | restart
+
+fn depart(names: [Text], how: Departure) {
+  match how {
+    :hang_up => {
+      for name in names { close(name) }
+      return
+    }
+    :power_failure => power_loss()
+    :restart => send_sigterm()
+  }
+
+  start([])
+}
+
+test "absent traders hold a full lake only for their hour or their meetings, however they left" {
+  set_time_limit(120s)
+  with_server(() => {
+    resume_ann = join("ann")
+    _ = join("cy")
+    close("ann")
+    wait(65s)  // Her canoe is ashore by now.
+
+    names = join_crowd(99) + ["cy"]
+    have_meetings = each(false, true)
+    if have_meetings {
+      for pair in names.chunks(2) {
+        _ = send(pair[0], "meet {pair[1]} after 09:00")
+        expect send(pair[1], "accept {pair[0]}").contains("You'll meet")
+      }
+    }
+
+    depart(names, each(Departure.all))
+    knock: Text = each("join bob", resume_ann)
+    wait(50s)
+    expect send("early", knock).contains("! The lake is full.")
+
+    // They left at about 07:25, so their hour is up in a minute, and the meetings end in two.
+    wait(if have_meetings { 85s } else { 15s })
+    expect send("later", knock).contains("Welcome")
   })
 }
 
