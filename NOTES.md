@@ -56,7 +56,8 @@
 - A report has one line for each seller, buyer and good, and is kept for seven days on the lake.
 
 **Coming and going**
-- The clock stands still while nobody is connected. Nothing can be done in the turn after dusk.
+- The clock stands still while nobody is connected, unless the lake is full. Then it runs until an
+  absent trader's canoe leaves. Nothing can be done in the turn after dusk.
 - A disconnected trader's canoe stays for an hour on the lake, or until its last meeting ends, and its
   offers stand meanwhile. It comes back where it was, with all that it had.
 - A line that isn't a way to sign in closes the connection, until the player has signed in. So does a

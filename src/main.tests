@@ -132,7 +132,9 @@ test "a newcomer gets onto a full lake that everyone has left" {
   with_server(() => {
     for name in join_crowd(100) { close(name) }
     wait(2m)
-    expect send("ann", "join ann").contains("Welcome, ann.")
+    reply = send("ann", "join ann")
+    expect reply.contains("Welcome, ann.")
+    expect reply.contains("Day 1, 07:10.")  // The clock stopped again as soon as there was room.
   })
 }
 

@@ -84,11 +84,10 @@ pub fn State.resume(edit self, name: Str) {
   @accounts.put(name, Account { ..account, ashore: none })
 }
 
-fn State.launch(edit self, name: Str, canoe: Hull) {
-  if @town.traders().size >= max_traders_afloat {
-    fail Refusal("The lake is full. Try again later.")
-  }
+pub fn State.is_lake_full(self) -> Bool { @town.traders().size >= max_traders_afloat }
 
+fn State.launch(edit self, name: Str, canoe: Hull) {
+  if @is_lake_full() { fail Refusal("The lake is full. Try again later.") }
   @town.fleet.launch(name, canoe)
   @announce("{name} pushes off at {lake.label(canoe.square)}.")
 }
