@@ -105,3 +105,19 @@ test "a host waits for at most four answers at once" {
   expect say(edit town, ["ann: meet flo"]) fails Refusal { .. }
   say(edit town, ["bob: cancel ann", "ann: meet flo"])
 }
+
+test "a canoe that's held at one meeting isn't sent off early for the next" {
+  var town = town_of([("ann", "C10", 9), ("bob", "D10", 0), ("cy", "P2", 0)])
+  say(edit town, ["ann: go d10"])
+  _ = play(edit town, 1)
+  say(edit town, ["ann: meet bob", "bob: accept ann", "ann: meet cy after 17:00", "cy: accept ann"])
+  say(edit town, ["ann: go c10"])
+  _ = play(edit town, 5)
+
+  // Her course crosses the meeting place just as the meeting begins.
+  expect town.meetings[0].appointment.label() == "at D10 at 06:35"
+  say(edit town, ["ann: go g10"])
+  heard = heard_by(play(edit town, 12), "ann")
+  expect heard.filter(text => text.starts_with("You ")) == ["You reach G10."]
+  expect square_of(town, "ann") == "G10"
+}
