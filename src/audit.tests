@@ -1,6 +1,7 @@
 // Makes up commands, and audits what comes of them against NOTES.md. The audit has its own weights
 // and its own idea of touching, and works out for itself what each turn has to report.
 import random { Rng }
+import ./appointments { Appointment }
 import ./clock
 import ./customers
 import ./fleet { Fleet }
@@ -12,7 +13,7 @@ import ./offers { Offer }
 import ./paddling
 import ./plain_market { pace_of, spare_kilos, squares_apart }
 import ./routes
-import ./town { Meeting, Town }
+import ./town { Helm, Meeting, Town }
 
 pub const traders: List<Text> = ["ann", "bob", "cy", "di", "ed"]
 
@@ -88,22 +89,23 @@ fn drifted(town: Town, name: Str) -> Int {
   }
 }
 
+// The appointment that a hull would be late for, or would leave, if it followed its helm this turn.
+fn pressing_appointment(town: Town, name: Str) -> Appointment? {
+  hull = town.fleet.hulls[name]
+  next = try hull.diary.first()
+  wish = paddling.next_square(town, name)
+  arrival = town.fleet.now + 1 + routes.turns(pace_of(hull), wish, next.square)
+  if wish != next.square and arrival > next.start { next } else { none }
+}
+
 // A hull follows its helm, unless it has to hurry to an appointment or stay at one.
 fn audit_move(before: Town, name: Str, square: Int) {
   hull = before.fleet.hulls[name]
-  pace = pace_of(hull)
-  expect routes.turns(pace, hull.square, square) <= 1
+  expect routes.turns(pace_of(hull), hull.square, square) <= 1
 
-  if hull.diary.first() is some(next) {
-    wish = paddling.next_square(before, name)
-    if wish != next.square
-        and before.fleet.now + 1 + routes.turns(pace, wish, next.square) > next.start {
-      expect is_step_toward(hull, square, next.square)
-      return
-    }
-  }
-
-  if before.helms.get(name) is some(:paddling(goal)) {
+  if pressing_appointment(before, name) is some(next) {
+    expect is_step_toward(hull, square, next.square)
+  } else if before.helms.get(name) is some(:paddling(goal)) {
     expect is_step_toward(hull, square, goal)
   } else {
     expect square == drifted(before, name)
@@ -113,6 +115,27 @@ fn audit_move(before: Town, name: Str, square: Int) {
 fn is_step_toward(hull: Hull, square: Int, goal: Int) -> Bool {
   pace = pace_of(hull)
   routes.turns(pace, square, goal) == max(routes.turns(pace, hull.square, goal) - 1, 0)
+}
+
+// The appointment that a canoe has to drop its own course for this turn.
+pub fn summons(town: Town, name: Str) -> Appointment? {
+  next = try pressing_appointment(town, name)
+  if town.fleet.now < next.start { next } else { none }
+}
+
+// A trader keeps the helm that they chose until they arrive, their rope slips or it's time to set
+// off for a meeting.
+fn audit_helm(before: Town, after: Town, name: Str) {
+  square = after.fleet.hulls[name].square
+  helm = summons(before, name).map(next => Helm.paddling(next.square)) else before.helms.get(name)
+  is_kept = match helm {
+    some(:paddling(goal)) => goal != square
+    some(:tied(other)) =>
+      after.fleet.hulls.get(other) is some(mate) and squares_apart(square, mate.square) <= 1
+    none => false
+  }
+
+  expect after.helms.get(name) == if is_kept { helm } else { none }
 }
 
 // What has to hold after every command and every turn.
@@ -263,6 +286,7 @@ pub fn Auditor.audit_turn(edit self, before: Town, after: Town) -> News {
     expect hull == outcome.hulls[name]
     earlier = before.fleet.hulls.get(name) else continue
     audit_move(before, name, hull.square)
+    if hull.kind is :trader { audit_helm(before, after, name) }
     audit_holdings(name, earlier, hull, outcome.trades)
   }
 

@@ -1,7 +1,7 @@
 // Plays whole days with traders who act at random, and audits each turn from the outside.
 import ./actions
 import ./audit { Auditor, one_of, random_command, traders }
-import ./helpers { town_of }
+import ./helpers { heard_by, town_of }
 import ./protocol
 
 // Returns how many trades there were, and on how many turns a meeting was in progress.
@@ -29,6 +29,10 @@ fn play_at_random(seed: Int, turns: Int) -> (Int, Int) {
     play_turn(edit town, edit news)
     due = auditor.audit_turn(before, town)
     expect news.trades == due.trades and news.misses.sorted() == due.misses.sorted()
+    for name in traders {
+      call = audit.summons(before, name).map(next => "You set off for your meeting {next.label()}.")
+      expect heard_by(news, name).first_where(text => text.starts_with("You set off")) == call
+    }
 
     trades += news.trades.size
     if town.meetings.any(meeting => meeting.has_begun(town.fleet.now)) { meeting_turns += 1 }
