@@ -47,6 +47,9 @@
   next is planned for a full load. Two canoes have one meeting at a time.
 - A customer accepts at once, but calls it off if someone else serves them first. A proposal to a
   trader is planned with half an hour to spare, and lapses as soon as either couldn't keep it.
+- Setting off for a meeting takes the place of a canoe's course or rope, and the canoe paddles on to
+  that square even if the meeting is then called off. A course that brought it there just in time
+  carries on after the meeting.
 - `go` ends a meeting that has begun.
 
 **Reports**

@@ -53,12 +53,16 @@ pub fn next_square(town: Town, name: Str) -> Square {
 pub fn advance(edit town: Town, edit news: News) {
   var wishes = Map<Text, Square>()
   for name, _ in town.fleet.hulls { wishes[name] = next_square(town, name) }
+  before = town.fleet
   town.fleet.advance(wishes)
   rafts.slip_stretched_ropes(edit town, edit news)
 
   for name, hull in town.fleet.hulls {
+    // A meeting that had begun only holds the canoe, which keeps its course for afterward.
     was_overruled = hull.square != wishes[name]
-    if was_overruled and hull.diary.first() is some(next) and next.start >= town.fleet.now {
+    if was_overruled
+        and before.hulls[name].diary.first() is some(next)
+        and before.now < next.start {
       town.helms[name] = :paddling(next.square)
       news.tell(name, "You set off for your meeting {next.label()}.")
     }
