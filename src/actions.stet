@@ -1,5 +1,6 @@
 // Carries out a player's action. The caller discards the town and the news if it's refused.
 import ./clock
+import ./fleet
 import ./lake
 import ./market
 import ./meetings
@@ -9,7 +10,7 @@ import ./paddling
 import ./protocol { Action, Order }
 import ./rafts
 import ./refusal { Refusal }
-import ./town { Town }
+import ./town { Meeting, Town }
 
 // Returns the reply.
 pub fn perform(edit town: Town, edit news: News, name: Str, action: Action) -> Text {
@@ -22,6 +23,20 @@ pub fn perform(edit town: Town, edit news: News, name: Str, action: Action) -> T
 
   claim every other: Text {
     other == name or town.course_of(other) == (old town).course_of(other)
+  }
+
+  // No command moves the clock or a hull, or changes what any hull holds.
+  claim town.fleet.now == (old town).fleet.now and town.day == (old town).day
+  claim fleet.differ_only_in_diaries((old town).fleet, town.fleet)
+
+  // Only its host proposes a meeting, and only its guest agrees to it, which a customer does at
+  // once.
+  claim every meeting in town.meetings {
+    (old town.meetings).has(meeting)
+      or (meeting.host == name
+        and (meeting.stage is :proposed or town.customers.has(meeting.guest)))
+      or (meeting.guest == name
+        and (old town.meetings).has(Meeting { ..meeting, stage: :proposed }))
   }
 
   // Only one of its two parties can call off a meeting that was agreed.

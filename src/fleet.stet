@@ -20,7 +20,10 @@ pub type Fleet { pub readonly now: Turn = 0, pub readonly hulls: Map<Text, Hull>
   claim every method except [advance] { keeps_squares(old @hulls, @hulls) }
   claim every method except [pass_basket] { keeps_holdings(old @hulls, @hulls) }
 
-  // No hull vanishes, and an appointment is dropped only by time or by calling it off.
+  // No hull appears or vanishes, and an appointment is dropped only by time or by calling it off.
+  claim every method except [launch] {
+    every name, _ in @hulls { (old @hulls).has(name) }
+  }
   claim every method except [haul_out] {
     every name, _ in old @hulls { @hulls.has(name) }
   }
@@ -89,6 +92,14 @@ spec fn keeps_appointments(before: Map<Text, Hull>, after: Map<Text, Hull>) -> B
   every name, earlier in before {
     every booked in earlier.diary { after.get(name) is some(later) and later.diary.has(booked) }
   }
+}
+
+pub spec fn differ_only_in_diaries(before: Fleet, after: Fleet) -> Bool {
+  (every name, _ in before.hulls { after.hulls.has(name) })
+    and (every name, _ in after.hulls { before.hulls.has(name) })
+    and keeps_kinds(before.hulls, after.hulls)
+    and keeps_squares(before.hulls, after.hulls)
+    and keeps_holdings(before.hulls, after.hulls)
 }
 
 // ## Time

@@ -8,6 +8,7 @@ import tasks
 import server/listener
 import server/saved_state
 import ./customers
+import ./days
 import ./fleet { Fleet }
 import ./landings
 import ./market
@@ -20,6 +21,13 @@ import ./ticker
 // No code gets round the market's claims, or drops an appointment without calling its meeting off.
 claim never uses Fleet.pass_basket except [market.trade]
 claim never uses Fleet.release except [meetings.call_off]
+
+// Time passes only in a turn, and a canoe is booked only by accepting a meeting.
+claim never uses Fleet.advance except [days.play_turn]
+claim never uses Fleet.begin_day except [days.play_turn, days.found_town]
+claim never uses State.play_turn except [ticker.run]
+claim never uses days.play_turn except [State.play_turn]
+claim never uses Fleet.book except [meetings.accept]
 
 // Launching puts a hull anywhere, with anything aboard, so it's only for arrivals and the dawn.
 claim never uses Fleet.launch except [
