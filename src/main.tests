@@ -190,6 +190,17 @@ test "a flood of lines is slowed down, but all are answered" {
   })
 }
 
+test "a flood of connections for one trader is slowed down too, but all are let in" {
+  with_server(() => {
+    resume_ann = join("ann")
+    replies = tasks.map_index(60, i => send("ann-{i}", resume_ann))
+    at_once = replies.count(reply => reply.contains("Welcome back"))
+    wait(10s)
+    later = tasks.map_index(60, i => receive("ann-{i}")).count(it => it.contains("Welcome back"))
+    expect 40 <= at_once < 50 and at_once + later == 60
+  })
+}
+
 test "when two clashing meetings are accepted at once, only one is booked" {
   with_server(() => {
     for name in ["ann", "bob", "cy"] { _ = join(name) }

@@ -122,6 +122,11 @@ fn sign_in(edit connection: listener.Connection) -> Player? {
 
 // Returns the new player, and their key.
 fn join(name: Str, address: u64) -> (Player, Text) {
+  // A key is 128 random bits, so nothing that others know helps them to guess it.
+  claim before State.join(_, _, key) {
+    any Random.bytes(size) returned bytes { size == 16 and key == codec.hex(bytes) }
+  }
+
   if not rate.spend(joins_per_address, "{address}", 1) {
     fail Refusal("Too many traders have joined from your address. Try again later.")
   }
