@@ -1,4 +1,9 @@
+import random { Rng }
+import ./goods { Cargo }
 import ./helpers { at, fleet_of }
+import ./hulls { Hull }
+import ./plain_market { pace_of }
+import ./routes
 
 fn plan(fleet: Fleet, earliest: Turn = 0, spare: Turn = 0) -> Text {
   found = find(fleet, "ann", "bob", earliest, spare) else return "none"
@@ -37,4 +42,86 @@ test "canoes that are together in hyacinth or the current meet in the still wate
 
 test "a meeting that's put off is still where there's least paddling" {
   expect plan(fleet_of([("ann", "H6", 0), ("bob", "K6", 9)]), 72) == "K6 12:00"
+}
+
+// ## A slow model
+//
+// The claims share `can_meet` with the code, so they can't tell if it turns down a meeting that
+// would do. This is written from NOTES.md, and shares only the chart of travel times.
+
+// Follows the canoe's day in order: first with its present load, and then with a full one.
+fn can_keep_all(hull: Hull, now: Int, plans: [Appointment]) -> Bool {
+  var square = hull.square, time = now, pace = pace_of(hull)
+  for plan in plans.sorted_by(plan => plan.start) {
+    has_begun = plan.start <= now
+    if not has_begun and time + routes.turns(pace, square, plan.square) > plan.start {
+      return false
+    }
+
+    square = plan.square
+    time = plan.start + 6
+    pace = :heavy
+  }
+
+  true
+}
+
+fn plain_find(fleet: Fleet, earliest: Turn, spare: Turn) -> Appointment? {
+  pair = [fleet.hulls["ann"], fleet.hulls["bob"]]
+  for start in max(earliest, fleet.now + 1)..=138 {
+    suitable = List.filled_by(198, square => Appointment { square, start }).filter(plan => {
+      lake.symbol(plan.square) == '.' and pair.all(hull => {
+        fleet.now + spare + routes.turns(pace_of(hull), hull.square, plan.square) <= start
+          and can_keep_all(hull, fleet.now, hull.diary + [plan])
+      })
+    })
+
+    best = suitable.min_by(
+      plan => pair.sum(hull => routes.turns(pace_of(hull), hull.square, plan.square))
+    )
+    if best is not none { return best }
+  }
+
+  none
+}
+
+// Partway through a day on which ann and bob have each promised to meet others, often.
+fn random_fleet(edit rng: Rng) -> Fleet {
+  water = List.filled_by(198, square => square).filter(square => lake.is_water(square))
+  var fleet = Fleet()
+  for name in ["ann", "bob", "cy", "di"] {
+    square = water[rng.below(water.size)]
+    fleet.launch(name, Hull { kind: :trader, square, cargo: Cargo { fish: rng.below(11) } })
+  }
+
+  for _ in 0..rng.below(40) {
+    (host, guest) = if rng.below(2) == 0 { ("ann", "cy") } else { ("bob", "di") }
+    wanted = Appointment { square: water[rng.below(water.size)], start: rng.below(139) }
+    if fleet.can_meet(host, guest, wanted) { fleet.book(host, guest, wanted) }
+  }
+
+  for _ in 0..rng.below(100) {
+    fleet.advance(Map.of_pairs(fleet.hulls.map((name, hull) => (name, hull.square))))
+  }
+
+  fleet
+}
+
+test "the meeting found is the one that a plain model picks, however busy the canoes are" {
+  set_time_limit(120s)
+  var rng = random.new(1), squeezed_in = 0, refused = 0
+  for _ in 0..500 {
+    fleet = random_fleet(edit rng)
+    (earliest, spare) = (rng.below(2) * rng.below(145), rng.below(2) * 6)
+    found = find(fleet, "ann", "bob", earliest, spare)
+    expect found == plain_find(fleet, earliest, spare)
+
+    if found is some(meeting) {
+      if fleet.hulls["ann"].diary.any(later => later.start > meeting.start) { squeezed_in += 1 }
+    } else {
+      refused += 1
+    }
+  }
+
+  expect squeezed_in > 50 and refused > 20
 }
