@@ -147,6 +147,9 @@ pub fn audit_town(town: Town) {
     agreed = town.meetings_of(name).filter(meeting => meeting.stage is not :proposed)
     expect hull.diary == agreed.map(meeting => meeting.appointment)
     expect hull.diary.all(booked => booked.start > town.fleet.now or booked.square == hull.square)
+    if town.helms.get(name) is some(:tied(other)) {
+      expect squares_apart(hull.square, town.fleet.hulls[other].square) <= 1
+    }
   }
 }
 
