@@ -6,7 +6,15 @@
 - It doesn't say whether a trader may be late. Here nobody can be: a canoe sets off by itself in time
   for a meeting, and the only way out is to call the meeting off.
 - It doesn't say whether a private bargain is a secret. Here only its partner sees it while it's open,
-  but the day's report shows it to everyone once it trades or expires.
+  but the day's report shows it to everyone once it trades or expires. It could leave out the
+  terms of one that expired.
+- It doesn't say who is served first. Here a seller can jump the queue by naming a buyer who called
+  out to everyone: `buy 3 fish at 20` pays 20 to that seller, though the acadja alongside asks 9. A
+  bargain could count as private only if its buyer names the seller.
+- It doesn't say how many canoes or connections one person may have. Here one address can take all 100
+  places on the lake for as long as it stays connected, and each new name brings 60 cowries. A trader
+  may have any number of connections, and thousands slow everyone down. A limit for each address would
+  stop that, but would also turn away a classroom that shares one.
 
 ## Rules that must always hold
 1. Goods pass only along an unbroken chain of touching boats or landings.
@@ -31,8 +39,9 @@
 
 **Trading**
 - Offers trade at the end of a turn, at the seller's price. An offer to buy takes up to 3 baskets a
-  turn. Private bargains, in which either side names the other, go first. Then the cheapest seller
-  serves the highest bidder, and of two equal offers the older goes first.
+  turn. Private bargains, in which either side names the other, go first, and among those an offer
+  that names its partner goes before one that doesn't. Then the cheapest seller serves the highest
+  bidder, and of two equal offers the older goes first.
 - Any touching hull with room hands a basket on, tied or not, and isn't asked or paid.
 - A new offer replaces the trader's earlier one for the same good and partner. Offers end at dusk.
 - With another trader you have to name a price. With anyone else, leaving it out takes up their offer.
@@ -65,5 +74,6 @@
   offers stand meanwhile. It comes back where it was, with all that it had.
 - A line that isn't a way to sign in closes the connection, until the player has signed in. So does a
   minute's silence, or 30 minutes' afterward, and a line of over 256 bytes.
-- The quotas are 100 traders afloat, 100,000 names, and 200 joins an hour from an address. A trader has
-  8 offers and 4 unanswered proposals, and after a burst of 40 lines is slowed to 5 a second.
+- The quotas are 100 traders afloat, 100,000 names, and 200 tries at joining an hour from an address.
+  A trader has 8 offers and 4 unanswered proposals, and after a burst of 40 lines is slowed to 5 a
+  second.
