@@ -9,6 +9,10 @@ fn Town.holdings(self, name: Str) -> (Int, Int) {
   (@fleet.hulls[name].cargo.fish, @fleet.hulls[name].cowries)
 }
 
+fn Town.terms_of(self, name: Str) -> List<Text> {
+  @offers.filter(offer => offer.owner == name).map(offer => offer.terms())
+}
+
 test "a bargain waits until the canoes are alongside, and goes at the seller's price" {
   var town = town_of([("ann", "I2", 5), ("bob", "F2", 0)])
   say(edit town, ["ann: sell 4 fish at 3", "bob: buy 5 fish at 4"])
@@ -62,13 +66,21 @@ test "the higher bidder gets the basket, and of two equal ones the earlier" {
 }
 
 test "a seller's last basket goes to a private bargain, and not to a higher bidder" {
-  (ask, bid) =
-    each(("to bob at 5", "from ann at 5"), ("to bob at 5", "at 5"), ("at 5", "from ann at 5"))
+  (ask, bid) = each(("to bob at 5", "from ann at 5"), ("at 5", "from ann at 5"))
   var town = town_of([("ann", "I2", 1), ("bob", "I2", 0), ("cy", "I2", 0)])
   say(edit town, ["ann: sell 1 fish at 4", "cy: buy 1 fish at 9"])
   say(edit town, ["ann: sell 1 fish {ask}", "bob: buy 1 fish {bid}"])
   _ = play(edit town, 1)
   expect town.holdings("bob") == (1, 15)
+}
+
+test "a seller's last basket is kept for a trader whom he names only if she names him too" {
+  (bid, ann, cy) = each(("at 5", (0, 20), (1, 16)), ("from bob at 5", (1, 15), (0, 20)))
+  var town = town_of([("ann", "I2", 0), ("bob", "I2", 1), ("cy", "I2", 0)])
+  say(edit town, ["bob: sell 1 fish at 4", "bob: sell 1 fish to ann at 5"])
+  say(edit town, ["cy: buy 1 fish at 9", "ann: buy 1 fish {bid}"])
+  _ = play(edit town, 1)
+  expect town.holdings("ann") == ann and town.holdings("cy") == cy
 }
 
 test "a buyer's last room goes to a private bargain, and not to a cheaper seller" {
@@ -127,8 +139,7 @@ test "replacing or withdrawing an offer leaves those for other goods and partner
   say(edit town, ["ann: sell 1 fish at 5", "ann: sell 1 fish to bob at 4"])
   say(edit town, ["ann: buy 1 meal at 3", "ann: buy 1 produce at 2"])
   say(edit town, ["ann: buy 2 fish at 1", "ann: withdraw produce"])
-  expect town.offers.filter(offer => offer.owner == "ann").map(offer => offer.terms())
-    == ["sell 1 fish to bob at 4", "buy 1 meal at 3", "buy 2 fish at 1"]
+  expect town.terms_of("ann") == ["sell 1 fish to bob at 4", "buy 1 meal at 3", "buy 2 fish at 1"]
 }
 
 test "a trader can't switch the price on a buyer who didn't name one" {
@@ -143,6 +154,67 @@ test "taking up an offer promises no more baskets than it's for" {
   _ = play(edit town, 2)
   expect town.fleet.hulls["ann"].cargo.fish == 6 and town.offers.all(offer => offer.owner != "ann")
 }
+
+// ## Calling out to buy
+
+// The first morning, on which the acadja asks 9 for fish. Each trader has just joined.
+fn new_town(names: [Text]) -> Town {
+  var town = town_of([])
+  for name in names {
+    town.fleet.launch(name, Hull { kind: :trader, square: helpers.at("I2"), cowries: 60 })
+  }
+
+  town
+}
+
+// Ann and bob are at C2, where he has bought 3 fish.
+fn beside_the_acadja() -> Town {
+  var town = new_town(["ann", "bob"])
+  say(edit town, ["bob: buy 3 fish from acadja", "bob: go c2", "ann: go c2"])
+  _ = play(edit town, 2)
+  expect town.holdings("bob") == (3, 33)
+  town
+}
+
+fn purchases(news: News, name: Str) -> List<Text> {
+  heard_by(news, name).filter(text => text.starts_with("You buy"))
+}
+
+test "a dear seller can't jump the queue by naming a trader who calls out" {
+  var town = beside_the_acadja()
+  say(edit town, ["bob: sell 3 fish to ann at 20", "ann: buy 3 fish at 20"])
+  expect purchases(play(edit town, 1), "ann") == ["You buy 3 fish from acadja for 27 cowries."]
+  expect town.holdings("ann") == (3, 33) and town.terms_of("bob") == ["sell 3 fish to ann at 20"]
+}
+
+test "a trader who names a dear seller pays his price" {
+  var town = beside_the_acadja()
+  say(edit town, ["bob: sell 3 fish to ann at 20", "ann: buy 3 fish from bob at 20"])
+  expect purchases(play(edit town, 1), "ann") == ["You buy 3 fish from bob for 60 cowries."]
+}
+
+test "of two sellers at one price, the one who names the buyer goes first" {
+  var town = beside_the_acadja()
+  say(edit town, ["bob: sell 3 fish to ann at 9", "ann: buy 3 fish at 20"])
+  expect purchases(play(edit town, 1), "ann") == ["You buy 3 fish from bob for 27 cowries."]
+}
+
+test "a cheap seller who names the buyer goes first, and the next cheapest supplies the rest" {
+  var town = beside_the_acadja()
+  say(edit town, ["bob: sell 1 fish to ann at 8", "ann: buy 3 fish at 20"])
+  expect purchases(play(edit town, 1), "ann")
+    == ["You buy 1 fish from bob for 8 cowries.", "You buy 2 fish from acadja for 18 cowries."]
+}
+
+test "a trader who names a customer still has a private bargain" {
+  var town = town_of([("ann", "C2", 6)])
+  while not town.fleet.hulls.has("codjo") { _ = play(edit town, 1) }
+  say(edit town, ["ann: sell 2 fish to codjo", "ann: meet codjo", "ann: sell 4 fish at 17"])
+  expect heard_by(play(edit town, 30), "ann").filter(text => text.contains("fish to codjo for"))
+    == ["You sell 2 fish to codjo for 36 cowries."]
+}
+
+// ## Random crowds
 
 // Eight canoes on six squares, with little room, money or time to spare, and many offers.
 fn random_crowd(edit rng: Rng) -> Town {
