@@ -4,14 +4,14 @@ import random { Rng }
 import ./appointments { Appointment }
 import ./clock
 import ./customers
-import ./fleet { Fleet }
+import ./fleet { Fleet, Sale }
 import ./goods { Good }
 import ./hulls { Hull }
 import ./lake
 import ./news { News, Trade }
 import ./offers { Offer }
 import ./paddling
-import ./plain_market { pace_of, spare_kilos, squares_apart }
+import ./plain_market { Outcome, pace_of, spare_kilos, squares_apart }
 import ./routes
 import ./town { Helm, Meeting, Town }
 
@@ -61,6 +61,35 @@ fn audit_holdings(name: Str, earlier: Hull, hull: Hull, trades: [Trade]) {
     gained =
       trades.filter(trade => trade.sale.good == good).sum(trade => baskets_gained(trade, name))
     expect hull.cargo.count(good) == earlier.cargo.count(good) + gained
+  }
+}
+
+// Whether the buyer is a trader who can only have bought this by calling out to everyone.
+fn was_called_for(opening: Town, sale: Sale) -> Bool {
+  opening.is_trader(sale.buyer) and not opening.offers.any(bid => {
+    bid.side is :buy
+      and bid.owner == sale.buyer
+      and bid.good == sale.good
+      and bid.partner == sale.seller
+      and bid.price >= sale.price
+  })
+}
+
+// A trader who calls out never pays for the turn's first basket while a cheaper seller could hand
+// it over. This knows nothing of the order in which offers are served.
+pub fn audit_prices(opening: Town, trades: [Trade]) {
+  sale = trades.first()?.sale else return
+  if not was_called_for(opening, sale) { return }
+  for ask in opening.offers {
+    is_cheaper = ask.side is :sell and ask.good == sale.good and ask.price < sale.price
+    is_open = ask.owner != sale.buyer and (ask.partner else sale.buyer) == sale.buyer
+    if not (is_cheaper and is_open) { continue }
+
+    var trial = Outcome { hulls: opening.fleet.hulls, offers: [] }
+    expect not trial.sell_one(
+      Sale { ..sale, seller: ask.owner, price: ask.price },
+      opening.fleet.now,
+    )
   }
 }
 
@@ -284,6 +313,7 @@ pub fn Auditor.audit_turn(edit self, before: Town, after: Town) -> News {
 
   opening = at_opening(before)
   outcome = plain_market.settle(opening)
+  audit_prices(opening, outcome.trades)
   for name in before.traders() { @last_seen[name] = outcome.hulls[name] }
   for name, hull in after.fleet.hulls {
     expect hull == outcome.hulls[name]

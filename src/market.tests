@@ -1,5 +1,6 @@
 import random { Rng }
 import ./appointments { Appointment }
+import ./audit
 import ./goods { Cargo }
 import ./helpers { heard_by, play, say, town_of }
 import ./hulls { Hull }
@@ -263,4 +264,15 @@ test "a crowd makes exactly the trades that a plain model does" {
   }
 
   expect trades > 3000
+}
+
+test "in a crowd, no trader who calls out pays more than they had to" {
+  set_time_limit(120s)
+  var rng = random.new(2)
+  for _ in 0..3000 {
+    opening = random_crowd(edit rng)
+    var town = copy opening, news = News {}
+    trade(edit town, edit news)
+    audit.audit_prices(opening, news.trades)
+  }
 }

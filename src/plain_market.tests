@@ -55,7 +55,7 @@ fn is_late(hull: Hull, now: Int) -> Bool {
 }
 
 // Returns whether a basket could be sold.
-fn Outcome.sell_one(edit self, sale: Sale, now: Int) -> Bool {
+pub fn Outcome.sell_one(edit self, sale: Sale, now: Int) -> Bool {
   if @hulls[sale.seller].cargo.count(sale.good) == 0 or not @can_deliver(sale) { return false }
   buyer = with_basket(@hulls[sale.buyer], sale.good)
   if buyer.cowries < sale.price or is_late(buyer, now) { return false }
@@ -89,8 +89,11 @@ fn queue(town: Town) -> List<(Int, Int)> {
 
   pairs.sorted_by(((a, b)) => {
     (ask, bid) = (town.offers[a], town.offers[b])
-    is_public = ask.partner is none and bid.partner is none
-    (is_public, (ask.partner is none, ask.price, a), (bid.partner is none, -bid.price, b))
+    can_name = town.fleet.hulls[bid.owner].kind is :trader
+    is_bargain = bid.partner is not none or (ask.partner is not none and not can_name)
+    unnamed = if ask.partner is none { 1 } else { 0 }
+    seller_rank = if is_bargain { (unnamed, ask.price, a) } else { (ask.price, unnamed, a) }
+    (not is_bargain, seller_rank, (bid.partner is none, -bid.price, b))
   })
 }
 
