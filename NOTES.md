@@ -8,9 +8,6 @@
 - It doesn't say whether a private bargain is a secret. Here only its partner sees it while it's open,
   but the day's report shows it to everyone once it trades or expires. It could leave out the
   terms of one that expired.
-- It doesn't say who is served first. Here a seller can jump the queue by naming a buyer who called
-  out to everyone: `buy 3 fish at 20` pays 20 to that seller, though the acadja alongside asks 9. A
-  bargain could count as private only if its buyer names the seller.
 - It doesn't say how many canoes or connections one person may have. Here one address can take all 100
   places on the lake for as long as it stays connected, and each new name brings 60 cowries. A trader
   may have any number of connections, and thousands slow everyone down. A limit for each address would
@@ -39,9 +36,12 @@
 
 **Trading**
 - Offers trade at the end of a turn, at the seller's price. An offer to buy takes up to 3 baskets a
-  turn. Private bargains, in which either side names the other, go first, and among those an offer
-  that names its partner goes before one that doesn't. Then the cheapest seller serves the highest
-  bidder, and of two equal offers the older goes first.
+  turn.
+- A bargain is private if the buyer names the seller, or if the seller names a customer or a landing.
+  Those go first, and among them an offer that names its partner goes before one that doesn't. Then the
+  cheapest seller serves the highest bidder, and of two equal offers the older goes first.
+- A seller who names a trader who has called out to everyone is open only to that trader, but takes his
+  place by price, and his baskets aren't kept. At one price, he goes before a seller who names nobody.
 - Any touching hull with room hands a basket on, tied or not, and isn't asked or paid.
 - A new offer replaces the trader's earlier one for the same good and partner. Offers end at dusk.
 - With another trader you have to name a price. With anyone else, leaving it out takes up their offer.
@@ -63,8 +63,9 @@
 
 **Reports**
 - A missed connection is a proposal that lapsed or was turned down, a meeting that was called off or
-  had no trade, a private bargain that expired unfinished, or a buyer who went without. Withdrawing an
-  offer isn't one, and nor is calling off a meeting with someone you've traded with since agreeing it.
+  had no trade, an offer that named a partner and expired unfinished, or a buyer who went without.
+  Withdrawing an offer isn't one, and nor is calling off a meeting with someone you've traded with since
+  agreeing it.
 - A report has one line for each seller, buyer and good, and is kept for seven days on the lake.
 
 **Coming and going**

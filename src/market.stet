@@ -76,18 +76,20 @@ pub fn trade(edit town: Town, edit news: News) {
 fn fill_offers(edit town: Town, edit news: News) {
   claim is_fair(old town, town, old news.trades, news.trades)
 
-  positions = List.filled_by(town.offers.size, at => at).sorted_by(at => priority(town.offers[at]))
-  asks = positions.filter(at => town.offers[at].side is :sell)
-  bids = positions.filter(at => town.offers[at].side is :buy)
   var allowances = List.filled(town.offers.size, baskets_per_turn)
   for is_private_round in [true, false] {
     invariant is_fair(old town, town, old news.trades, news.trades)
 
+    positions = List
+      .filled_by(town.offers.size, at => at)
+      .sorted_by(at => priority(town.offers[at], is_private_round))
+    asks = positions.filter(at => town.offers[at].side is :sell)
+    bids = positions.filter(at => town.offers[at].side is :buy)
     for ask in asks {
       invariant is_fair(old town, town, old news.trades, news.trades)
 
       suitors =
-        bids.filter(bid => is_private(town.offers[ask], town.offers[bid]) == is_private_round)
+        bids.filter(bid => is_private(town, town.offers[ask], town.offers[bid]) == is_private_round)
       if not suitors.is_empty() {
         serve_bids(edit town, edit news, ask, suitors, edit allowances)
       }
@@ -107,10 +109,17 @@ spec fn is_fair(before: Town, after: Town, earlier: [Trade], later: [Trade]) -> 
     }
 }
 
-fn is_private(ask: Offer, bid: Offer) -> Bool { ask.partner is not none or bid.partner is not none }
+// A trader has a private bargain only with a seller whom they name. Other buyers can't name anyone,
+// so it's enough for the seller to name them.
+fn is_private(town: Town, ask: Offer, bid: Offer) -> Bool {
+  bid.partner is not none or (ask.partner is not none and not town.is_trader(bid.owner))
+}
 
-fn priority(offer: Offer) -> (Bool, Int) {
-  (offer.partner is none, if offer.side is :sell { offer.price } else { -offer.price })
+// Naming a partner beats a better price among private bargains. Otherwise it only breaks a tie.
+fn priority(offer: Offer, is_private_round: Bool) -> (Bool, Int, Bool) {
+  names_nobody = offer.partner is none
+  price_rank = if offer.side is :sell { offer.price } else { -offer.price }
+  (is_private_round and names_nobody, price_rank, names_nobody)
 }
 
 // `ask` and `bids` are positions in the town's offers.
