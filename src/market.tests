@@ -215,6 +215,95 @@ test "a trader who names a customer still has a private bargain" {
     == ["You sell 2 fish to codjo for 36 cowries."]
 }
 
+// ## When an earlier sale in the turn changes who can deliver
+
+test "cowries that come in the same turn go to the cheapest seller" {
+  var town = new_town(["ann", "bob"])
+  say(edit town, ["bob: buy 3 fish from acadja", "bob: go c2"])
+  say(edit town, ["ann: buy 3 meals from kitchen", "ann: go kitchen"])
+  _ = play(edit town, town.fleet.hulls["ann"].turns_to(helpers.at("N6")))
+  say(edit town, ["ann: go c2", "ann: buy 1 fish from bob at 30", "bob: sell 1 fish to ann at 30"])
+  _ = play(edit town, town.fleet.hulls["ann"].turns_to(helpers.at("C2")))
+  expect town.holdings("ann") == (1, 0)
+
+  say(edit town, ["bob: sell 2 fish at 20", "ann: buy 2 fish at 20"])
+  expect heard_by(play(edit town, 1), "ann")
+    .has("Your offer to buy 2 fish at 20 is held up: ann is short of cowries.")
+
+  say(edit town, ["ann: sell 3 meals at 15"])
+  news = play(edit town, 2)
+  expect heard_by(news, "ann").has("You sell 3 meals to acadja for 45 cowries.")
+  expect purchases(news, "ann") == ["You buy 2 fish from acadja for 18 cowries."]
+  expect town.holdings("ann") == (3, 27) and town.holdings("bob").0 == 2
+}
+
+// The canoe is full until it has sold its two meals.
+fn Town.launch_full(edit self, name: Str, label: Str) {
+  cargo = Cargo { fish: 9, meals: 2 }
+  @fleet.launch(name, Hull { kind: :trader, square: helpers.at(label), cargo, cowries: 20 })
+}
+
+test "room that comes in the same turn goes to the cheapest seller" {
+  var town = town_of([("bob", "I2", 1), ("cy", "I2", 1), ("di", "I2", 0)])
+  town.launch_full("ann", "I2")
+  say(edit town, ["cy: sell 1 fish at 2", "bob: sell 1 fish at 9", "ann: buy 1 fish at 9"])
+  say(edit town, ["ann: sell 2 meals at 5", "di: buy 2 meals at 5"])
+  expect purchases(play(edit town, 2), "ann") == ["You buy 1 fish from cy for 2 cowries."]
+}
+
+test "the cheapest seller gets the sale once a chain to him has opened" {
+  var town = town_of([("cy", "H2", 1), ("ann", "J2", 0), ("bob", "J2", 1)])
+  town.launch_full("di", "I2")
+  say(edit town, ["cy: sell 1 fish at 2", "bob: sell 1 fish at 9", "ann: buy 1 fish at 9"])
+  say(edit town, ["di: sell 2 meals at 5", "bob: buy 2 meals at 5"])
+  expect purchases(play(edit town, 2), "ann")
+    == ["You buy 1 fish from cy for 2 cowries, by way of di."]
+}
+
+test "a dear seller's first basket can make room for him to hand on a cheaper one's" {
+  var town = town_of([("cy", "H2", 1), ("bob", "I2", 10), ("ann", "J2", 0)])
+  say(edit town, ["cy: sell 1 fish at 2", "bob: sell 3 fish at 5", "ann: buy 3 fish at 9"])
+  expect purchases(play(edit town, 2), "ann") == [
+    "You buy 1 fish from bob for 5 cowries.",
+    "You buy 1 fish from cy for 2 cowries, by way of bob.",
+    "You buy 1 fish from bob for 5 cowries.",
+  ]
+}
+
+// Cy asks ann 2 for fish that he buys only later in the turn, and bob asks her 9.
+fn with_a_reseller() -> Town {
+  var town = town_of([("ann", "I2", 0), ("bob", "I2", 1), ("cy", "I2", 0), ("di", "I2", 9)])
+  say(edit town, ["cy: sell 9 fish to ann at 2", "bob: sell 1 fish to ann at 9"])
+  say(edit town, ["di: sell 9 fish to cy at 3", "ann: buy 1 fish at 9"])
+  town
+}
+
+test "the cheapest seller gets the sale once he has stock" {
+  var town = with_a_reseller()
+  say(edit town, ["cy: buy 1 fish at 3"])
+  expect purchases(play(edit town, 2), "ann") == ["You buy 1 fish from cy for 2 cowries."]
+}
+
+test "a cheaper seller's new stock goes first to his private bargain, and the caller doesn't wait" {
+  var town = with_a_reseller()
+  town.fleet.launch("ed", Hull { kind: :trader, square: helpers.at("I2"), cowries: 60 })
+  say(edit town, [
+    "cy: buy 6 fish at 3",
+    "cy: sell 9 fish to ed at 4",
+    "ed: buy 9 fish from cy at 4",
+  ])
+  news = play(edit town, 2)
+  expect purchases(news, "ann") == ["You buy 1 fish from bob for 9 cowries."]
+  expect town.holdings("ed").0 + town.holdings("cy").0 == 6
+}
+
+test "a cheaper seller who can't deliver doesn't hold up a dearer one" {
+  (square, fish) = each(("I2", 0), ("F2", 1), ("K2", 1))
+  var town = town_of([("ann", "I2", 0), ("bob", "I2", 1), ("cy", square, fish), ("di", "J2", 10)])
+  say(edit town, ["cy: sell 1 fish at 2", "bob: sell 1 fish at 9", "ann: buy 1 fish at 9"])
+  expect purchases(play(edit town, 1), "ann") == ["You buy 1 fish from bob for 9 cowries."]
+}
+
 // ## Random crowds
 
 // Eight canoes on six squares, with little room, money or time to spare, and many offers.
