@@ -75,21 +75,38 @@ fn was_called_for(opening: Town, sale: Sale) -> Bool {
   })
 }
 
-// A trader who calls out never pays for the turn's first basket while a cheaper seller could hand
-// it over. This knows nothing of the order in which offers are served.
-pub fn audit_prices(opening: Town, trades: [Trade]) {
-  sale = trades.first()?.sale else return
-  if not was_called_for(opening, sale) { return }
-  for ask in opening.offers {
-    is_cheaper = ask.side is :sell and ask.good == sale.good and ask.price < sale.price
-    is_open = ask.owner != sale.buyer and (ask.partner else sale.buyer) == sale.buyer
-    if not (is_cheaper and is_open) { continue }
+// Whether an offer to sell has baskets left, even if every sale that it allows came off it.
+fn is_still_open(ask: Offer, sales: [Sale]) -> Bool {
+  ask.baskets > sales.count(sale => {
+    sale.seller == ask.owner and sale.good == ask.good and sale.price == ask.price
+      and (ask.partner else sale.buyer) == sale.buyer
+  })
+}
 
-    var trial = Outcome { hulls: opening.fleet.hulls, offers: [] }
-    expect not trial.sell_one(
-      Sale { ..sale, seller: ask.owner, price: ask.price },
-      opening.fleet.now,
-    )
+// The sales that cheaper offers would make in place of this one.
+fn cheaper_sales(opening: Town, sale: Sale, earlier: [Sale]) -> List<Sale> {
+  asks = opening.offers.filter(ask => {
+    ask.side is :sell and ask.good == sale.good and ask.price < sale.price
+      and ask.owner != sale.buyer and (ask.partner else sale.buyer) == sale.buyer
+      and is_still_open(ask, earlier)
+  })
+
+  asks.map(ask => Sale { ..sale, seller: ask.owner, price: ask.price })
+}
+
+// A trader who calls out never pays for a basket while a cheaper seller could hand it over. This
+// replays the trades a basket at a time, and knows nothing of the order in which offers are served.
+pub fn audit_prices(opening: Town, trades: [Trade]) {
+  sales = trades.flat_map(trade => List.filled(trade.baskets, trade.sale))
+  var replay = Outcome { hulls: opening.fleet.hulls, offers: [] }
+  for at, sale in sales {
+    if was_called_for(opening, sale) {
+      for cheaper in cheaper_sales(opening, sale, sales[..at]) {
+        expect not replay.sell_one(cheaper, opening.fleet.now)
+      }
+    }
+
+    expect replay.sell_one(sale, opening.fleet.now)
   }
 }
 

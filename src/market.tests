@@ -340,6 +340,20 @@ fn random_crowd(edit rng: Rng) -> Town {
   town
 }
 
+// The same canoes with many more offers, so that one sale often makes another possible.
+fn busy_crowd(edit rng: Rng) -> Town {
+  var town = random_crowd(edit rng)
+  for owner in town.traders() {
+    for good in Good.all {
+      side = Side.all[rng.below(2)]
+      price = 1 + rng.below(if side is :sell { 5 } else { 8 })
+      town.offers.push(Offer { owner, side, good, baskets: 1 + rng.below(4), price })
+    }
+  }
+
+  town
+}
+
 test "a crowd makes exactly the trades that a plain model does" {
   set_time_limit(120s)
   var rng = random.new(1), trades = 0
@@ -358,8 +372,8 @@ test "a crowd makes exactly the trades that a plain model does" {
 test "in a crowd, no trader who calls out pays more than they had to" {
   set_time_limit(120s)
   var rng = random.new(2)
-  for _ in 0..3000 {
-    opening = random_crowd(edit rng)
+  for round in 0..6000 {
+    opening = if round < 3000 { random_crowd(edit rng) } else { busy_crowd(edit rng) }
     var town = copy opening, news = News {}
     trade(edit town, edit news)
     audit.audit_prices(opening, news.trades)
