@@ -24,6 +24,8 @@
 6. The day's report has every trade and every missed connection.
 7. Nobody else can use my canoe, and what I'm told has happened survives a crash.
 8. No canoe moves farther in a turn than it could paddle with its load, even to keep a meeting.
+9. When I call out to buy from anyone, I never pay one seller for a basket while a cheaper one, whose
+   offer is open to me, could hand me that basket.
 
 ## Other rules that a player would notice
 **Loads and paddling**
@@ -42,6 +44,10 @@
   cheapest seller serves the highest bidder, and of two equal offers the older goes first.
 - A seller who names a trader who has called out to everyone is open only to that trader, but takes his
   place by price, and his baskets aren't kept. At one price, he goes before a seller who names nobody.
+- For a trader who calls out, sellers are ranked afresh at each basket. If a sale has let a better one
+  deliver since he was served, he's served again at once, for all of his buyers of that good in their
+  order. One who can't deliver holds up nobody. Other buyers wait for him until the next turn, unless a
+  dearer seller serves them first.
 - Any touching hull with room hands a basket on, tied or not, and isn't asked or paid.
 - A new offer replaces the trader's earlier one for the same good and partner. Offers end at dusk.
 - With another trader you have to name a price. With anyone else, leaving it out takes up their offer.

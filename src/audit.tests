@@ -78,7 +78,9 @@ fn was_called_for(opening: Town, sale: Sale) -> Bool {
 // Whether an offer to sell has baskets left, even if every sale that it allows came off it.
 fn is_still_open(ask: Offer, sales: [Sale]) -> Bool {
   ask.baskets > sales.count(sale => {
-    sale.seller == ask.owner and sale.good == ask.good and sale.price == ask.price
+    sale.seller == ask.owner
+      and sale.good == ask.good
+      and sale.price == ask.price
       and (ask.partner else sale.buyer) == sale.buyer
   })
 }
@@ -86,8 +88,11 @@ fn is_still_open(ask: Offer, sales: [Sale]) -> Bool {
 // The sales that cheaper offers would make in place of this one.
 fn cheaper_sales(opening: Town, sale: Sale, earlier: [Sale]) -> List<Sale> {
   asks = opening.offers.filter(ask => {
-    ask.side is :sell and ask.good == sale.good and ask.price < sale.price
-      and ask.owner != sale.buyer and (ask.partner else sale.buyer) == sale.buyer
+    ask.side is :sell
+      and ask.good == sale.good
+      and ask.price < sale.price
+      and ask.owner != sale.buyer
+      and (ask.partner else sale.buyer) == sale.buyer
       and is_still_open(ask, earlier)
   })
 
@@ -102,11 +107,12 @@ pub fn audit_prices(opening: Town, trades: [Trade]) {
   for at, sale in sales {
     if was_called_for(opening, sale) {
       for cheaper in cheaper_sales(opening, sale, sales[..at]) {
-        expect not replay.sell_one(cheaper, opening.fleet.now)
+        expect not replay.can_sell(cheaper, opening.fleet.now)
       }
     }
 
-    expect replay.sell_one(sale, opening.fleet.now)
+    expect replay.can_sell(sale, opening.fleet.now)
+    replay.sell_one(sale)
   }
 }
 

@@ -223,6 +223,19 @@ pub fn Fleet.pass_basket(edit self, sale: Sale, chain: [Text]) fails Hitch {
       or (fails :no_time and before[sale.seller].diary.size + before[sale.buyer].diary.size > 0)
   }
 
+  (seller, buyer) = @parties_after(sale, chain)
+  @hulls[sale.seller] = seller
+  @hulls[sale.buyer] = buyer
+}
+
+// What would stop `pass_basket`, if anything.
+pub fn Fleet.hitch(self, sale: Sale, chain: [Text]) -> Hitch? {
+  _ = @parties_after(sale, chain) catch hitch { return hitch }
+  none
+}
+
+// The seller and the buyer, as the sale would leave them.
+fn Fleet.parties_after(self, sale: Sale, chain: [Text]) -> (Hull, Hull) fails Hitch {
   var seller = copy @hulls[sale.seller], buyer = copy @hulls[sale.buyer]
   if seller.cargo.count(sale.good) == 0 { fail Hitch.no_stock }
   if buyer.cowries < sale.price { fail Hitch.no_cowries }
@@ -236,9 +249,7 @@ pub fn Fleet.pass_basket(edit self, sale: Sale, chain: [Text]) fails Hitch {
   buyer.cargo = buyer.cargo.plus(sale.good, 1)
   buyer.cowries -= sale.price
   if not (seller.is_on_time(@now) and buyer.is_on_time(@now)) { fail Hitch.no_time }
-
-  @hulls[sale.seller] = seller
-  @hulls[sale.buyer] = buyer
+  (seller, buyer)
 }
 
 // Whether the basket would go from hull to touching hull, and overload none of them on its way.

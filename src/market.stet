@@ -72,28 +72,15 @@ pub fn trade(edit town: Town, edit news: News) {
   town.offers.retain(offer => offer.baskets > 0)
 }
 
-// Private bargains go first. Then the cheapest seller serves the highest bidder, oldest first.
 fn fill_offers(edit town: Town, edit news: News) {
   claim is_fair(old town, town, old news.trades, news.trades)
 
+  queue = line_up(town)
   var allowances = List.filled(town.offers.size, baskets_per_turn)
-  for is_private_round in [true, false] {
+  for at, stall in queue {
     invariant is_fair(old town, town, old news.trades, news.trades)
 
-    positions = List
-      .filled_by(town.offers.size, at => at)
-      .sorted_by(at => priority(town.offers[at], is_private_round))
-    asks = positions.filter(at => town.offers[at].side is :sell)
-    bids = positions.filter(at => town.offers[at].side is :buy)
-    for ask in asks {
-      invariant is_fair(old town, town, old news.trades, news.trades)
-
-      suitors =
-        bids.filter(bid => is_private(town, town.offers[ask], town.offers[bid]) == is_private_round)
-      if not suitors.is_empty() {
-        serve_bids(edit town, edit news, ask, suitors, edit allowances)
-      }
-    }
+    serve_stall(edit town, edit news, stall, queue[..at], edit allowances)
   }
 }
 
@@ -109,6 +96,31 @@ spec fn is_fair(before: Town, after: Town, earlier: [Trade], later: [Trade]) -> 
     }
 }
 
+// An offer to sell, and the offers to buy that it serves, in order. Each is a position in the
+// town's offers.
+data Stall { ask: Int, bids: List<Int> }
+
+// Private bargains go first. Then the cheapest seller serves the highest bidder, oldest first.
+fn line_up(town: Town) -> List<Stall> {
+  var queue = List<Stall>()
+  for is_private_round in [true, false] {
+    positions = List
+      .filled_by(town.offers.size, at => at)
+      .sorted_by(at => priority(town.offers[at], is_private_round))
+    bids = positions.filter(at => town.offers[at].side is :buy)
+    for ask in positions.filter(at => town.offers[at].side is :sell) {
+      suitors = bids.filter(bid => {
+        offers.agreed_price(town.offers[ask], town.offers[bid]) is not none
+          and is_private(town, town.offers[ask], town.offers[bid]) == is_private_round
+      })
+
+      if not suitors.is_empty() { queue.push(Stall { ask, bids: suitors }) }
+    }
+  }
+
+  queue
+}
+
 // A trader has a private bargain only with a seller whom they name. Other buyers can't name anyone,
 // so it's enough for the seller to name them.
 fn is_private(town: Town, ask: Offer, bid: Offer) -> Bool {
@@ -122,81 +134,156 @@ fn priority(offer: Offer, is_private_round: Bool) -> (Bool, Int, Bool) {
   (is_private_round and names_nobody, price_rank, names_nobody)
 }
 
-// `ask` and `bids` are positions in the town's offers.
-fn serve_bids(edit town: Town, edit news: News, ask: Int, bids: [Int], edit allowances: [Int]) {
+// The stalls `ahead` have been served already. But a sale can let one of those sellers deliver
+// after all, and he's served again before a trader who called out to everyone buys from this one.
+fn serve_stall(
+  edit town: Town,
+  edit news: News,
+  stall: Stall,
+  ahead: [Stall],
+  edit allowances: [Int],
+) {
   claim is_fair(old town, town, old news.trades, news.trades)
+  decreases 2 * ahead.size + 1
 
-  Offer { owner: seller, good, .. } = copy town.offers[ask]
+  Offer { owner: seller, good, .. } = copy town.offers[stall.ask]
   var reach = chains.reach(town.fleet, seller, good)
-  for bid in bids {
+  for bid in stall.bids {
     invariant is_fair(old town, town, old news.trades, news.trades)
 
-    passed = serve_bid(edit town, edit news, ask, bid, reach, allowances[bid])
-    if passed == 0 { continue }
-    allowances[bid] -= passed
-    reach = chains.reach(town.fleet, seller, good)  // The buyer may now be too full to hand one on.
+    // This ends, because a rival who is served again sells at least one basket.
+    loop {
+      invariant is_fair(old town, town, old news.trades, news.trades)
+
+      trade_count = news.trades.size
+      rival = serve_bid(edit town, edit news, stall.ask, bid, ahead, reach, edit allowances[bid])
+      if rival is some(name) {
+        // allow(deep-input): it goes no deeper than the queue is long, and offers have a quota.
+        serve_again(edit town, edit news, name, good, ahead, edit allowances)
+      }
+
+      // A buyer may now be too full to hand a basket on.
+      if news.trades.size > trade_count { reach = chains.reach(town.fleet, seller, good) }
+      if rival is none { break }
+    }
   }
 }
 
-// Returns how many baskets were sold.
+// Serves all of a seller's buyers of a good in their order, so that none of them jumps the queue.
+fn serve_again(
+  edit town: Town,
+  edit news: News,
+  seller: Str,
+  good: Good,
+  queue: [Stall],
+  edit allowances: [Int],
+) {
+  claim is_fair(old town, town, old news.trades, news.trades)
+  decreases 2 * queue.size
+
+  for at, stall in queue {
+    invariant is_fair(old town, town, old news.trades, news.trades)
+
+    if town.offers[stall.ask].owner == seller and town.offers[stall.ask].good == good {
+      serve_stall(edit town, edit news, stall, queue[..at], edit allowances)
+    }
+  }
+}
+
+// Sells what it can. If it stops because a rival could deliver the next basket, it returns him.
 fn serve_bid(
   edit town: Town,
   edit news: News,
   ask: Int,
   bid: Int,
+  ahead: [Stall],
   reach: Reach,
-  allowance: Int,
-) -> Int {
+  edit allowance: Int,
+) -> Text? {
   claim is_fair(old town, town, old news.trades, news.trades)
 
-  price = offers.agreed_price(town.offers[ask], town.offers[bid]) else return 0
-  sale = Sale {
-    seller: town.offers[ask].owner,
-    buyer: town.offers[bid].owner,
-    good: town.offers[ask].good,
-    price,
-  }
-
-  if not (town.is_trader(sale.seller) or town.is_trader(sale.buyer)) { return 0 }
-  chain = reach.chain_to(sale.buyer) else return 0
+  sale = try sale_between(town, ask, bid)
+  chain = try reach.chain_to(sale.buyer)
 
   due = min(allowance, min(town.offers[ask].baskets, town.offers[bid].baskets))
-  if due == 0 { return 0 }
-  passed = hand_over(edit town.fleet, edit news, sale, chain, due) catch hitch {
+  if due == 0 { return none }
+  if town.fleet.hitch(sale, chain) is some(hitch) {
     warn(edit town.offers[ask], edit news, sale, hitch)
     warn(edit town.offers[bid], edit news, sale, hitch)
-    return 0
+    return none
   }
 
-  fill(edit town.offers[ask], passed)
-  fill(edit town.offers[bid], passed)
-  passed
+  rivals = rival_sales(town, bid, ahead)
+  (passed, rival) = hand_over(edit town.fleet, edit news, sale, chain, due, rivals)
+  if passed > 0 {
+    fill(edit town.offers[ask], passed)
+    fill(edit town.offers[bid], passed)
+    allowance -= passed
+  }
+
+  rival
 }
 
-// Passes as many of the baskets that are due as it can, reports them and returns how many. It fails
-// only if none got through, since otherwise the warning can wait for the next turn.
-fn hand_over(edit fleet: Fleet, edit news: News, sale: Sale, chain: [Text], due: Int) -> Int
-    fails Hitch {
-  require due > 0
-  claim if succeeds {
-    1 <= result <= due and news.trades == old news.trades + [Trade { sale, baskets: result }]
+fn sale_between(town: Town, ask: Int, bid: Int) -> Sale? {
+  price = try offers.agreed_price(town.offers[ask], town.offers[bid])
+  (seller, buyer) = (town.offers[ask].owner, town.offers[bid].owner)
+  if not (town.is_trader(seller) or town.is_trader(buyer)) { return none }
+  Sale { seller, buyer, good: town.offers[ask].good, price }
+}
+
+// What the stalls ahead still offer to a trader who called out to everyone, best first.
+fn rival_sales(town: Town, bid: Int, ahead: [Stall]) -> List<Sale> {
+  if town.offers[bid].partner is not none or not town.is_trader(town.offers[bid].owner) {
+    return []
   }
 
-  claim if fails { news.trades == old news.trades }
+  open = ahead.filter(stall => town.offers[stall.ask].baskets > 0 and stall.bids.has(bid))
+  open.filter_map(stall => sale_between(town, stall.ask, bid))
+}
+
+// The first seller who could hand over a basket now. The sales all have one buyer and one good.
+fn first_to_deliver(fleet: Fleet, sales: [Sale]) -> Text? {
+  first = try sales.first()
+  reach = chains.reach(fleet, first.buyer, first.good)  // A chain works in either direction.
+  sales.first_where(sale => {
+    reach.chain_to(sale.seller) is some(chain) and fleet.hitch(sale, chain.reversed()) is none
+  })?.seller
+}
+
+// Passes the baskets that are due, until there's a hitch or one of the `rivals` could deliver the
+// next. It reports them, and returns how many there were and which rival it stopped for.
+fn hand_over(
+  edit fleet: Fleet,
+  edit news: News,
+  sale: Sale,
+  chain: [Text],
+  due: Int,
+  rivals: [Sale],
+) -> (Int, Text?) {
+  require due > 0
+  claim 0 <= result.0 <= due
+  claim news.trades
+    == if result.0 == 0 {
+      old news.trades
+    } else {
+      old news.trades + [Trade { sale, baskets: result.0 }]
+    }
+
   claim ledger.holdings_add_up(old fleet, fleet, old news.trades, news.trades)
 
-  fleet.pass_basket(sale, chain)
-  var passed = 1
-  while passed < due {
-    invariant 1 <= passed <= due
+  var passed = 0, rival: Text? = none
+  while passed < due and fleet.hitch(sale, chain) is none {
+    invariant 0 <= passed <= due
     invariant ledger.holdings_add_up(old fleet, fleet, [], [Trade { sale, baskets: passed }])
 
-    fleet.pass_basket(sale, chain) catch _ { break }
+    rival = first_to_deliver(fleet, rivals)
+    if rival is not none { break }
+    fleet.pass_basket(sale, chain) catch _ { panic("there was no hitch") }
     passed += 1
   }
 
-  news.add_trade(sale, passed, chain)
-  passed
+  if passed > 0 { news.add_trade(sale, passed, chain) }
+  (passed, rival)
 }
 
 fn fill(edit offer: Offer, baskets: Int) {

@@ -357,8 +357,9 @@ fn busy_crowd(edit rng: Rng) -> Town {
 test "a crowd makes exactly the trades that a plain model does" {
   set_time_limit(120s)
   var rng = random.new(1), trades = 0
-  for _ in 0..3000 {
-    var town = random_crowd(edit rng), news = News {}
+  for round in 0..6000 {
+    var town = if round < 3000 { random_crowd(edit rng) } else { busy_crowd(edit rng) }
+    var news = News {}
     expected = plain_market.settle(town)
     trade(edit town, edit news)
     expect news.trades == expected.trades and town.fleet.hulls == expected.hulls

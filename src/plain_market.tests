@@ -54,17 +54,18 @@ fn is_late(hull: Hull, now: Int) -> Bool {
     and now + routes.turns(pace_of(hull), hull.square, next.square) > next.start
 }
 
-// Returns whether a basket could be sold.
-pub fn Outcome.sell_one(edit self, sale: Sale, now: Int) -> Bool {
+pub fn Outcome.can_sell(self, sale: Sale, now: Int) -> Bool {
   if @hulls[sale.seller].cargo.count(sale.good) == 0 or not @can_deliver(sale) { return false }
   buyer = with_basket(@hulls[sale.buyer], sale.good)
-  if buyer.cowries < sale.price or is_late(buyer, now) { return false }
+  buyer.cowries >= sale.price and not is_late(buyer, now)
+}
 
-  @hulls[sale.buyer] = Hull { ..buyer, cowries: buyer.cowries - sale.price }
-  edit seller = @hulls[sale.seller]
-  seller.cargo = seller.cargo.plus(sale.good, -1)
-  seller.cowries += sale.price
-  true
+pub fn Outcome.sell_one(edit self, sale: Sale) {
+  for (name, baskets) in [(sale.buyer, 1), (sale.seller, -1)] {
+    edit hull = @hulls[name]
+    hull.cargo = hull.cargo.plus(sale.good, baskets)
+    hull.cowries -= baskets * sale.price
+  }
 }
 
 fn are_matched(town: Town, ask: Offer, bid: Offer) -> Bool {
@@ -77,42 +78,68 @@ fn are_matched(town: Town, ask: Offer, bid: Offer) -> Bool {
     and [ask.owner, bid.owner].any(name => town.fleet.hulls[name].kind is :trader)
 }
 
-// The positions of each ask and bid that match, in the order that they're served.
-fn queue(town: Town) -> List<(Int, Int)> {
-  var pairs = List<(Int, Int)>()
+// The positions of an ask and a bid that match, and what they'd trade.
+data Pair { a: Int, b: Int, sale: Sale, is_bargain: Bool }
+
+// In the order that they're served.
+fn queue(town: Town) -> List<Pair> {
+  var pairs = List<Pair>()
   for a, ask in town.offers {
     if ask.side is :buy { continue }
     for b, bid in town.offers {
-      if are_matched(town, ask, bid) { pairs.push((a, b)) }
+      if not are_matched(town, ask, bid) { continue }
+      sale = Sale { seller: ask.owner, buyer: bid.owner, good: ask.good, price: ask.price }
+      can_name = town.fleet.hulls[bid.owner].kind is :trader
+      is_bargain = bid.partner is not none or (ask.partner is not none and not can_name)
+      pairs.push(Pair { a, b, sale, is_bargain })
     }
   }
 
-  pairs.sorted_by(((a, b)) => {
+  pairs.sorted_by(pair => {
+    Pair { a, b, is_bargain, .. } = pair
     (ask, bid) = (town.offers[a], town.offers[b])
-    can_name = town.fleet.hulls[bid.owner].kind is :trader
-    is_bargain = bid.partner is not none or (ask.partner is not none and not can_name)
     unnamed = if ask.partner is none { 1 } else { 0 }
     seller_rank = if is_bargain { (unnamed, ask.price, a) } else { (ask.price, unnamed, a) }
     (not is_bargain, seller_rank, (bid.partner is none, -bid.price, b))
   })
 }
 
-pub fn settle(town: Town) -> Outcome {
-  var outcome = Outcome { hulls: town.fleet.hulls, offers: town.offers }
-  for (a, b) in queue(town) {
-    (ask, bid) = (town.offers[a], town.offers[b])
-    sale = Sale { seller: ask.owner, buyer: bid.owner, good: ask.good, price: ask.price }
-    var baskets = 0
-    while outcome.offers[a].baskets > 0
-        and outcome.offers[b].baskets > max(bid.baskets - 3, 0)
-        and outcome.sell_one(sale, town.fleet.now) {
-      baskets += 1
-      for at in [a, b] { outcome.offers[at].baskets -= 1 }
+fn Outcome.can_trade(self, town: Town, pair: Pair) -> Bool {
+  @offers[pair.a].baskets > 0
+    and @offers[pair.b].baskets > max(town.offers[pair.b].baskets - 3, 0)
+    and @can_sell(pair.sale, town.fleet.now)
+}
+
+fn Outcome.serve(edit self, town: Town, pair: Pair, earlier: [Pair]) {
+  is_caller = not pair.is_bargain and @hulls[pair.sale.buyer].kind is :trader
+  var is_new_trade = true
+  while @can_trade(town, pair) {
+    better =
+      earlier.first_where(other => is_caller and other.b == pair.b and @can_trade(town, other))
+    if better is some(rival) {
+      for at, other in earlier {
+        is_his = other.sale.seller == rival.sale.seller and other.sale.good == rival.sale.good
+        if is_his and (other.is_bargain or other.a != pair.a) { @serve(town, other, earlier[..at]) }
+      }
+
+      is_new_trade = true
+      continue
     }
 
-    if baskets > 0 { outcome.trades.push(Trade { sale, baskets }) }
+    @sell_one(pair.sale)
+    for at in [pair.a, pair.b] { @offers[at].baskets -= 1 }
+    if replace(edit is_new_trade, false) {
+      @trades.push(Trade { sale: pair.sale, baskets: 1 })
+    } else {
+      @trades[@trades.size - 1].baskets += 1
+    }
   }
+}
 
+pub fn settle(town: Town) -> Outcome {
+  var outcome = Outcome { hulls: town.fleet.hulls, offers: town.offers }
+  pairs = queue(town)
+  for at, pair in pairs { outcome.serve(town, pair, pairs[..at]) }
   outcome.offers.retain(offer => offer.baskets > 0)
   outcome
 }
