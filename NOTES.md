@@ -1,17 +1,7 @@
 # Notes
 
 ## Open questions
-- SPEC.md doesn't say what "touching" is. Here the lake is a grid, and two hulls touch if they're on
-  one square or on squares that share a side. Canoes never block each other.
-- It doesn't say whether a trader may be late. Here nobody can be: a canoe sets off by itself in time
-  for a meeting, and the only way out is to call the meeting off.
-- It doesn't say whether a private bargain is a secret. Here only its partner sees it while it's open,
-  but the day's report shows it to everyone once it trades or expires. It could leave out the
-  terms of one that expired.
-- It doesn't say how many canoes or connections one person may have. Here one address can take all 100
-  places on the lake for as long as it stays connected, and each new name brings 60 cowries. A trader
-  may have any number of connections, and thousands slow everyone down. A limit for each address would
-  stop that, but would also turn away a classroom that shares one.
+None.
 
 ## Rules that must always hold
 1. Goods pass only along an unbroken chain of touching boats or landings.
@@ -26,9 +16,13 @@
 8. No canoe moves farther in a turn than it could paddle with its load, even to keep a meeting.
 9. When I call out to buy from anyone, I never pay one seller for a basket while a cheaper one, whose
    offer is open to me, could hand me that basket.
+10. No more than four connections can act for a trader, and only someone with my key can displace one of
+    mine.
 
 ## Other rules that a player would notice
 **Loads and paddling**
+- Two hulls touch if they're on one square, or on squares that share a side. Canoes never block each
+  other.
 - A basket of fish weighs 10 kg, produce 15 kg and a meal 5 kg. A trader's canoe carries 100 kg, and a
   customer's 75 kg. A new trader has 60 cowries. Nothing spoils.
 - A canoe has 6 strokes a turn with up to 30 kg aboard, 4 with up to 70 kg, and otherwise 3. Entering a
@@ -58,6 +52,7 @@
   paddling, has the goods and asks at most 85% of what they'd pay.
 
 **Meetings**
+- Nobody can be late. The only way out of a meeting is to call it off.
 - A meeting lasts half an hour, is in still water and is over by dusk. Travel from one meeting to the
   next is planned for a full load. Two canoes have one meeting at a time.
 - A customer accepts at once, but calls it off if someone else serves them first. A proposal to a
@@ -79,6 +74,11 @@
   absent trader's canoe leaves. Nothing can be done in the turn after dusk.
 - A disconnected trader's canoe stays for an hour on the lake, or until its last meeting ends, and its
   offers stand meanwhile. It comes back where it was, with all that it had.
+- A `resume` that succeeds for a trader with four connections displaces the one that signed in first.
+  That one runs no further line, is told `! You've signed in elsewhere. Goodbye.`, and is closed at
+  once, even if it isn't reading. A line that it had begun is finished and answered.
+- A refused `resume` displaces nothing. Being displaced never makes a trader absent, and leaves their
+  canoe, offers and meetings alone.
 - A line that isn't a way to sign in closes the connection, until the player has signed in. So does a
   minute's silence, or 30 minutes' afterward, and a line of over 256 bytes.
 - The quotas are 100 traders afloat, 100,000 names, and 200 tries at joining an hour from an address.
