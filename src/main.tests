@@ -274,6 +274,55 @@ test "a trader with two connections is still present when one closes" {
   })
 }
 
+const displaced = "! You've signed in elsewhere. Goodbye.\n"
+
+// Joins on "ann" and resumes on "ann-2" to "ann-4", and returns the line that resumes the game.
+fn connect_four_times() -> Text {
+  resume_ann = join("ann")
+  for i in 2..=4 {
+    expect send("ann-{i}", resume_ann).contains("Welcome back, ann.")
+  }
+
+  resume_ann
+}
+
+fn answers(connection: Str) -> Bool { send(connection, "look").contains("You're at I2, resting.") }
+
+test "a fifth connection displaces a trader's oldest, but only with the right key" {
+  with_server(() => {
+    resume_ann = connect_four_times()
+    _ = join("bob")
+    _ = send("ann", "buy 1 fish at 3\nmeet bob after 12:00")
+    _ = send("bob", "accept ann")
+    for name in ["ann", "ann-2", "ann-3", "ann-4"] { expect answers(name) }
+
+    expect send("ann-5", "resume ann 0").ends_with("! That name and key don't match.\n")
+    for name in ["ann", "ann-2", "ann-3", "ann-4"] { expect answers(name) }
+
+    expect send("ann-6", resume_ann).contains("Welcome back, ann.")
+    last = write_bytes("ann", "go gardens\n", 1s)
+    expect last.bytes().ends_with(displaced) and last.is_closed()
+
+    wait(2m)
+    for name in ["ann-2", "ann-3", "ann-4", "ann-6"] { expect answers(name) }
+    expect send("ann-6", "look")
+      .contains("You'll meet bob at I2 at 12:00.\nYou're offering to buy 1 fish at 3.\n")
+  })
+}
+
+test "a connection that quit leaves its place free, and another trader's is never displaced" {
+  with_server(() => {
+    _ = join("bob")
+    resume_ann = connect_four_times()
+    expect write_bytes("ann-2", "quit\n", 1s).bytes().ends_with("Goodbye.\n")
+    expect send("ann-5", resume_ann).contains("Welcome back, ann.")
+    for name in ["ann", "ann-3", "ann-4", "ann-5"] { expect answers(name) }
+
+    for i in 6..12 { _ = send("ann-{i}", resume_ann) }
+    expect answers("bob")
+  })
+}
+
 test "silence closes a connection after a minute, or after half an hour once signed in" {
   scenarios.run(main, settings: ["--listen", "127.0.0.1:8090", "--turn", "10m"], () => {
     (line, limit) = each(("help", 1m), ("join ann", 30m))
