@@ -1,6 +1,10 @@
 // These tests run the real main on a simulated network, disk and clock.
+import random
 import tasks
-import server/scenarios { checkpoint, close, power_loss, send_sigterm, start, wait, write_bytes }
+import server/scenarios {
+  checkpoint, close, power_loss, send_sigterm, set_disk_fault, start, wait, write_bytes,
+  write_bytes_until,
+}
 
 with scenarios
 
@@ -286,6 +290,11 @@ fn connect_four_times() -> Text {
   resume_ann
 }
 
+fn was_displaced(connection: Str) -> Bool {
+  last = write_bytes(connection, "", 1s)
+  last.bytes().ends_with(displaced) and last.is_closed()
+}
+
 fn answers(connection: Str) -> Bool { send(connection, "look").contains("You're at I2, resting.") }
 
 test "a fifth connection displaces a trader's oldest, but only with the right key" {
@@ -320,6 +329,112 @@ test "a connection that quit leaves its place free, and another trader's is neve
 
     for i in 6..12 { _ = send("ann-{i}", resume_ann) }
     expect answers("bob")
+  })
+}
+
+test "however connections come and go, a trader's newest four answer and the rest are displaced" {
+  set_time_limit(120s)
+  with_server(() => {
+    names: List<Text> = ["ann", "bob"]
+    keys = names.map(name => join(name))
+    var rng = random.new(each(0..4)), open: List<List<Text>> = [["ann"], ["bob"]]
+    for step in 0..40 {
+      (who, link) = (rng.below(2), "link-{step}")
+      edit own = open[who]
+      match rng.below(7) {
+        0 => expect send(link, keys[1 - who].replace(names[1 - who], names[who]))
+          .contains("don't match")
+        1 if not own.is_empty() => close(own.remove(rng.below(own.size)))
+        2 if not own.is_empty() => _ = send(own.remove(rng.below(own.size)), "quit")
+        else => {
+          expect send(link, keys[who]).contains("Welcome back")
+          own.push(link)
+          if own.size > 4 { expect was_displaced(own.remove(0)) }
+        }
+      }
+
+      for kept in open[0] + open[1] { expect answers(kept) }
+    }
+  })
+}
+
+test "when many connections resume at once, all are welcomed and four are left" {
+  set_time_limit(120s)
+  with_server(() => {
+    resume_ann = join("ann")
+    replies = simulate(only: [], () => tasks.map_index(6, i => send("ann-{i}", resume_ann)))
+    expect replies.all(reply => reply.contains("Welcome back, ann."))
+    expect was_displaced("ann")
+
+    var left = List<Text>()
+    for i, reply in replies {
+      if not (reply.ends_with(displaced) or was_displaced("ann-{i}")) { left.push("ann-{i}") }
+    }
+
+    expect left.size == 4 and left.all(link => answers(link))
+  })
+}
+
+test "a line that races with its connection's displacement is answered if it ran" {
+  set_time_limit(120s)
+  with_server(() => {
+    resume_ann = connect_four_times()
+    (_, heard) = simulate(
+      only: [],
+      () => tasks.all(
+        () => send("ann-5", resume_ann),
+        () => send("ann", "buy 1 fish at 3\nbuy 1 meal at 3\nbuy 1 produce at 3"),
+      ),
+    )
+
+    all_heard = if heard.ends_with(displaced) { heard } else { heard + receive("ann") }
+    expect all_heard.ends_with(displaced)
+    expect all_heard.count("You offer") == send("ann-5", "look").count("You're offering")
+  })
+}
+
+test "a displaced connection's waiting lines are never run" {
+  with_server(() => {
+    resume_ann = connect_four_times()
+    _ = send("ann", "{"look\n".repeat(100)}go gardens")
+    _ = write_bytes_until("ann-5", "{resume_ann}\n", 1m, reply => reply.contains("Welcome back"))
+    expect was_displaced("ann")
+    wait(1m)
+    expect answers("ann-5")
+  })
+}
+
+test "a connection that's displaced partway through a line is still told why" {
+  with_server(() => {
+    resume_ann = connect_four_times()
+    _ = write_bytes("ann", "go gar", 1s)
+    _ = send("ann-5", resume_ann)
+    expect was_displaced("ann")
+  })
+}
+
+test "a displaced connection is closed even if it has stopped reading" {
+  with_server(() => {
+    resume_ann = connect_four_times()
+    _ = send("ann", "{"help\n".repeat(200)}go gardens")
+    wait(35s)  // By now the server is waiting to write to it.
+    expect send("ann-5", resume_ann).contains("Welcome back")
+    wait(1s)
+
+    // Had the server still been waiting, this read would have let it get as far as its goodbye.
+    last = write_bytes("ann", "", 1s)
+    expect last.is_closed() and not last.bytes().contains(displaced)
+    expect answers("ann-5")
+  })
+}
+
+test "a resume that can't be saved displaces nothing" {
+  with_server(() => {
+    resume_ann = connect_four_times()
+    set_disk_fault(:error)
+    wait(10s)
+    expect send("ann-5", resume_ann).contains("! The server")
+    for name in ["ann", "ann-2", "ann-3", "ann-4"] { expect answers(name) }
   })
 }
 
