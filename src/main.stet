@@ -13,7 +13,7 @@ import ./fleet { Fleet }
 import ./landings
 import ./market
 import ./meetings
-import ./presence { Connections, Presence }
+import ./presence { Connections, Player, Presence }
 import ./state { database, State }
 import ./talk
 import ./ticker
@@ -40,6 +40,10 @@ claim never uses Fleet.launch except [
 // Every command comes from a player who has signed in.
 claim never uses State.perform except [talk.respond]
 claim never uses talk.respond except [talk.handle_connection]
+
+// Only signing in displaces a connection.
+claim never uses Presence.admit except [Player.admit]
+claim never uses Player.admit except [talk.handle_connection]
 
 type TurnLength = Duration where it >= 1ms
 

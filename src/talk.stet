@@ -6,7 +6,7 @@ import tasks
 import server/listener
 import server/rate
 import server/rules
-import ./presence { Player }
+import ./presence { Player, Presence }
 import ./protocol
 import ./refusal { Refusal }
 import ./state { database, State }
@@ -15,6 +15,9 @@ import ./views
 const max_line_size = 256
 const joins_per_address = rate.Rate { name: "joins", n: 200, per: 1h }
 const lines_per_player = rate.Rate { name: "lines", n: 5, burst: 40 }
+
+// How long a displaced connection may take over a write. A live one needs no time at all.
+const parting_time = 50ms
 
 const greeting = """
   Market on the Water
@@ -30,27 +33,72 @@ pub fn handle_connection(edit connection: listener.Connection) {
     State.join(_, name, _) returned _ or State.is_key_of(_, name, _) returned true
   }
 
+  // It displaces another only once its own join or resume has gone through.
+  claim before Player.admit(admitted) {
+    (State.join(_, admitted.name, _) returned _ or State.resume(_, admitted.name) returned _)
+      and change returned _
+  }
+
+  // Before each line, it makes sure that it hasn't been displaced.
+  claim before respond(name, _) {
+    last Presence.is_admitted(trader, _) returned true and trader == name
+  }
+
   connection.send("{greeting}\n")
-  player = sign_in(edit connection) else return
-  play(edit connection, player.name)
+  (player, welcome) = sign_in(edit connection) else return
+  farewell = play(edit connection, player, welcome)
+  connection.send(farewell)
 }
 
-fn play(edit connection: listener.Connection, name: Str) {
+// Returns what's left to send. By then the connection no longer counts as one of the trader's.
+fn play(edit connection: listener.Connection, take player: Player, welcome: Str) -> Text {
+  player.admit()
+  name = player.name
   var first_unread = database.state().noticeboard.next_number
-  connection.send("{views.look(database.state().town, name)}\nType `help` to learn how to play.\n")
+  var unsent =
+    "{welcome}\n{views.look(database.state().town, name)}\nType `help` to learn how to play.\n"
   connection.idle_timeout = 30m
-  loop {
-    connection.send(take_notices(name, edit first_unread))
-    watch = database.watch(state => state.noticeboard.next_number > first_unread) catch _ {
-      fail listener.EndReason.aborted
-    }
+  while player.can_act() {
+    line =
+      next_line(edit connection, player, replace(edit unsent, ""), edit first_unread) else continue
+    if not player.can_act() { break }
+    reply = (respond(name, line) catch refusal { "! {refusal.reason}" }) else return "Goodbye.\n"
+    unsent = "{reply}\n"
+  }
 
-    connection.mark_idle()
-    line = connection.read_line_or(max_line_size, watch.key, () => watch.is_due()) else continue
-    slow_down(edit connection, name)
-    reply = (respond(name, line) catch refusal { "! {refusal.reason}" })
-      else return connection.send("Goodbye.\n")
-    connection.send("{reply}\n")
+  connection.write_timeout = parting_time
+  "{unsent}! You've signed in elsewhere. Goodbye.\n"
+}
+
+// Sends the reply and any news, and waits for a line. Returns none if more news comes first, or if
+// the connection is displaced. That cuts short every wait here, even for a client that isn't
+// reading.
+fn next_line(
+  edit connection: listener.Connection,
+  player: Player,
+  reply: Str,
+  edit first_unread: Int,
+) -> List<u8>? {
+  tasks.cancel_when(
+    () => {
+      connection.send(reply + take_notices(player.name, edit first_unread))
+      watch = database.watch(state => state.noticeboard.next_number > first_unread) catch _ {
+        fail listener.EndReason.aborted
+      }
+
+      connection.mark_idle()
+      line =
+        connection.read_line_or(max_line_size, watch.key, () => watch.is_due()) else return none
+      slow_down(edit connection, player.name)
+      line
+    },
+    () => {
+      player.wait_until_displaced()
+      _ = tasks.sleep(parting_time)
+    },
+  ) catch reason {
+    if player.can_act() { fail reason }
+    none
   }
 }
 
@@ -79,8 +127,8 @@ fn respond(name: Str, line: [u8]) -> Text? {
   }
 }
 
-// Returns none if the connection should be closed.
-fn sign_in(edit connection: listener.Connection) -> Player? {
+// Returns the player and their welcome, or none if the connection should be closed.
+fn sign_in(edit connection: listener.Connection) -> (Player, Text)? {
   loop {
     connection.mark_idle()
     line = connection.read_line(max_line_size).utf8_lossy().lower_ascii()
@@ -92,8 +140,7 @@ fn sign_in(edit connection: listener.Connection) -> Player? {
           continue
         }
 
-        connection.send("Welcome, {name}. To come back later, type: resume {name} {key}\n")
-        return player
+        return (player, "Welcome, {name}. To come back later, type: resume {name} {key}")
       }
       ["resume", name, key] => {
         if not database.state().is_key_of(name, key) {
@@ -102,14 +149,13 @@ fn sign_in(edit connection: listener.Connection) -> Player? {
         }
 
         slow_down(edit connection, name)
-        player = presence.enter(name)
+        player = presence.enter(name)  // This comes first, so no turn takes the trader for absent.
         change(state => state.resume(name)) catch refusal {
           connection.send("! {refusal.reason}\n")
           return none
         }
 
-        connection.send("Welcome back, {name}.\n")
-        return player
+        return (player, "Welcome back, {name}.")
       }
       // The client may be speaking another protocol, so its later lines mustn't run as commands.
       else => {

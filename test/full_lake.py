@@ -56,13 +56,20 @@ async def play():
         assert len(set(summaries)) == 1
         assert int(re.search(r"(\d+) baskets", summaries[0].replace(",", ""))[1]) > 1000
 
+        resumes = [re.search(r"resume x\w+ \w+", welcome)[0] for welcome in welcomes]
+        newer = [await Client().open(resume) for resume in resumes[2:] for _ in range(4)]
+        for client in newer:
+            await client.read_through("Welcome back")
+        for client in clients[2:]:
+            assert (await client.reader.read()).endswith(b"! You've signed in elsewhere. Goodbye.\n")
+
         clients[1].send("x" * 300)
         await clients[1].read_through("! That line is too long.")
 
         server.kill()
         await server.wait()
         server = await start_server()
-        client = await Client().open(re.search(r"resume x\w+ \w+", welcomes[0])[0])
+        client = await Client().open(resumes[0])
         client.send("report 1")
         await client.read_through(summaries[0])
 
