@@ -75,8 +75,9 @@ None.
 - A disconnected trader's canoe stays for an hour on the lake, or until its last meeting ends, and its
   offers stand meanwhile. It comes back where it was, with all that it had.
 - A `resume` that succeeds for a trader with four connections displaces the one that signed in first.
-  That one runs no further line, is told `! You've signed in elsewhere. Goodbye.`, and is closed at
-  once, even if it isn't reading. A line that it had begun is finished and answered.
+  That one runs no further line, is told `! You've signed in elsewhere. Goodbye.`, and is closed within
+  about a tenth of a second, even if it isn't reading. A line that was already running is finished and
+  answered.
 - A refused `resume` displaces nothing. Being displaced never makes a trader absent, and leaves their
   canoe, offers and meetings alone.
 - A line that isn't a way to sign in closes the connection, until the player has signed in. So does a
