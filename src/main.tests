@@ -393,6 +393,21 @@ test "a line that races with its connection's displacement is answered if it ran
   })
 }
 
+test "a line that reaches a displaced connection before it's closed isn't run" {
+  with_server(() => {
+    resume_ann = connect_four_times()
+    (_, heard) = tasks.all(
+      () => send("ann-5", resume_ann),
+      () => {
+        wait(30ms)
+        send("ann", "go gardens")
+      },
+    )
+
+    expect heard == displaced and answers("ann-5")
+  })
+}
+
 test "a displaced connection's waiting lines are never run" {
   with_server(() => {
     resume_ann = connect_four_times()
