@@ -18,21 +18,41 @@ None.
    offer is open to me, could hand me that basket.
 10. No more than four connections can act for a trader, and only someone with my key can displace one of
     mine.
+11. My canoe changes only by my own refit, alongside the yard, for exactly its price less half the old
+    one's.
+12. No refit overloads a canoe, loses a basket, makes anyone late, or leaves a proposal that can't be
+    kept.
 
 ## Other rules that a player would notice
 **Loads and paddling**
 - Two hulls touch if they're on one square, or on squares that share a side. Canoes never block each
   other.
-- A basket of fish weighs 10 kg, produce 15 kg and a meal 5 kg. A trader's canoe carries 100 kg, and a
-  customer's 75 kg. A new trader has 60 cowries. Nothing spoils.
-- A canoe has 6 strokes a turn with up to 30 kg aboard, 4 with up to 70 kg, and otherwise 3. Entering a
-  square takes 2 strokes, or 1 with the current, or 3 against it or into hyacinth.
+- A basket of fish weighs 10 kg, produce 15 kg and a meal 5 kg. A new trader has a dugout and 60
+  cowries. Nothing spoils.
+- A canoe's strokes in a turn go by its load, and the last weight in its row is its limit. A customer's
+  canoe paddles as a dugout does, and carries 75 kg.
+
+  | Canoe | Price | Light | Laden | Heavy |
+  |-|-|-|-|-|
+  | dugout | 0 | 6 strokes, up to 30 kg | 4, up to 70 | 3, up to 100 |
+  | skiff | 300 | 8 strokes, up to 30 kg | 6, up to 60 | |
+  | barge | 500 | 4 strokes, up to 150 kg | | 3, up to 300 |
+  | pirogue | 1500 | 8 strokes, up to 60 kg | 6, up to 120 | 4, up to 160 |
+
+- Entering a square takes 2 strokes, or 1 with the current, or 3 against it or into hyacinth.
 - A resting canoe in the current drifts a square a turn. A raft drifts as the canoe that's tied to
   nobody does, so tying up never drags the other canoe. A rope slips once its canoes stop touching.
 
+**The yard**
+- A refit takes effect at once, and keeps the trader's square, cargo, course, ropes, offers and agreed
+  meetings. The yard can always pay, and dossou's own cowries are untouched.
+- A refused refit changes nothing, and gives the first reason that applies: there's no such canoe, it's
+  the one I have, my own canoe isn't touching dossou, I'm short of cowries, my cargo wouldn't fit, or I'd
+  be late for an agreed meeting.
+
 **Trading**
 - Offers trade at the end of a turn, at the seller's price. An offer to buy takes up to 3 baskets a
-  turn.
+  turn, or 6 if it's a barge's. The canoes that sell them or hand them on make no difference to that.
 - A bargain is private if the buyer names the seller, or if the seller names a customer or a landing.
   Those go first, and among them an offer that names its partner goes before one that doesn't. Then the
   cheapest seller serves the highest bidder, and of two equal offers the older goes first.
@@ -54,7 +74,7 @@ None.
 **Meetings**
 - Nobody can be late. The only way out of a meeting is to call it off.
 - A meeting lasts half an hour, is in still water and is over by dusk. Travel from one meeting to the
-  next is planned for a full load. Two canoes have one meeting at a time.
+  next is planned for that canoe's full load. Two canoes have one meeting at a time.
 - A customer accepts at once, but calls it off if someone else serves them first. A proposal to a
   trader is planned with half an hour to spare, and lapses as soon as either couldn't keep it.
 - Setting off for a meeting takes the place of a canoe's course or rope, and the canoe paddles on to
@@ -68,6 +88,8 @@ None.
   Withdrawing an offer isn't one, and nor is calling off a meeting with someone you've traded with since
   agreeing it.
 - A report has one line for each seller, buyer and good, and is kept for seven days on the lake.
+- A day with refits has a last section, with a line for each, even if two are alike. Refits don't count
+  in the day's sales or best gains.
 
 **Coming and going**
 - The clock stands still while nobody is connected, unless the lake is full. Then it runs until an
