@@ -1,10 +1,4 @@
-import ./helpers { play, town_of }
-
-fn reply(edit town: Town, name: Str, line: Str) -> Text {
-  var news = News {}
-  :action(action) = protocol.parse(line) else panic("that's not an action")
-  perform(edit town, edit news, name, action)
-}
+import ./helpers { play, reply, town_of }
 
 test "the reply to a bargain says what it still needs" {
   var town = town_of([("ann", "C2", 1), ("bob", "I2", 0)])

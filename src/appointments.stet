@@ -1,4 +1,5 @@
 // A place and a half hour that a canoe has promised, and what it takes to keep that promise.
+import ./canoes { Model }
 import ./clock { Turn }
 import ./lake { Square }
 import ./routes { Pace }
@@ -20,9 +21,7 @@ pub fn Appointment.is_reachable(self, from: Square, departure: Turn, pace: Pace)
 }
 
 // Nobody knows what a canoe will take aboard at a meeting, so this has to hold for any load.
-pub fn Appointment.can_follow(self, earlier: Appointment) -> Bool {
+pub fn Appointment.can_follow(self, earlier: Appointment, model: Model) -> Bool {
   earlier.end() <= @start
-    and @is_reachable(earlier.square, earlier.end(), :light)
-    and @is_reachable(earlier.square, earlier.end(), :laden)
-    and @is_reachable(earlier.square, earlier.end(), :heavy)
+    and model.loads.all(load => @is_reachable(earlier.square, earlier.end(), load.pace))
 }

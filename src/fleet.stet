@@ -9,7 +9,7 @@ import ./lake { Square }
 
 pub type Fleet { pub readonly now: Turn = 0, pub readonly hulls: Map<Text, Hull> = Map() }
   // No canoe is ever overloaded.
-  claim every _, hull in @hulls { hull.cargo.kilos() <= hull.kind.max_kilos }
+  claim every _, hull in @hulls { hull.cargo.kilos() <= hull.max_kilos() }
 
   // Every canoe can still keep all of its appointments.
   claim every _, hull in @hulls { hull.is_on_time(@now) }
@@ -42,7 +42,15 @@ pub proof fn no_canoe_is_overloaded(fleet: Fleet, name: Text) {
   spec kilos = 10 * hull.cargo.fish + 15 * hull.cargo.produce + 5 * hull.cargo.meals
 
   claim kilos == hull.cargo.kilos()
-  claim if hull.kind is :trader { kilos <= 100 }
+  claim if hull.kind is :trader {
+    kilos <= match hull.model {
+      :dugout => 100
+      :skiff => 60
+      :barge => 300
+      :pirogue => 160
+    }
+  }
+
   claim if hull.kind is :customer { kilos <= 75 }
 }
 
@@ -70,7 +78,9 @@ pub fn Fleet.haul_out(edit self, name: Str) {
 
 spec fn keeps_kinds(before: Map<Text, Hull>, after: Map<Text, Hull>) -> Bool {
   every name, earlier in before {
-    if after.get(name) is some(later) { later.kind == earlier.kind }
+    if after.get(name) is some(later) {
+      later.kind == earlier.kind and later.model == earlier.model
+    }
   }
 }
 
@@ -258,7 +268,7 @@ spec fn is_unbroken(afloat: Map<Text, Hull>, sale: Sale, chain: [Text]) -> Bool 
     afloat.get(chain[i - 1]) is some(giver)
       and afloat.get(chain[i]) is some(taker)
       and lake.touches(giver.square, taker.square)
-      and taker.cargo.kilos() + sale.good.kilos <= taker.kind.max_kilos
+      and taker.cargo.kilos() + sale.good.kilos <= taker.max_kilos()
   }
 }
 

@@ -1,7 +1,8 @@
 import ./actions
+import ./canoes { Model }
 import ./days
 import ./fleet { Fleet }
-import ./goods { Baskets, Cargo }
+import ./goods { Baskets, Cargo, Cowries }
 import ./hulls { Hull }
 import ./lake { Square }
 import ./news { News }
@@ -25,6 +26,17 @@ pub fn town_of(traders: [(Str, Str, Baskets)]) -> Town {
   town
 }
 
+pub fn trader(model: Model, label: Str, fish: Baskets = 0, cowries: Cowries = 2000) -> Hull {
+  Hull { kind: :trader, square: at(label), cargo: Cargo { fish }, cowries, model }
+}
+
+// Ann has this canoe, and the others are as in `town_of`.
+pub fn town_with_ann(canoe: Hull, others: [(Str, Str, Baskets)] = []) -> Town {
+  var town = town_of(others)
+  town.fleet.launch("ann", canoe)
+  town
+}
+
 pub fn fleet_of(traders: [(Str, Str, Baskets)]) -> Fleet {
   var fleet = town_of(traders).fleet
   for landing in lake.Landing.all { fleet.haul_out(landing.name) }
@@ -43,12 +55,16 @@ pub fn heard_by(news: News, name: Str) -> List<Text> {
   news.notices.filter(notice => notice.is_for(name)).map(notice => notice.text)
 }
 
+pub fn reply(edit town: Town, name: Str, line: Str) -> Text {
+  var news = News {}
+  :action(action) = protocol.parse(line) else panic("that's not an action")
+  actions.perform(edit town, edit news, name, action)
+}
+
 // Performs lines such as "ann: go f4".
 pub fn say(edit town: Town, lines: [Text]) {
-  var news = News {}
   for line in lines {
     (name, command) = line.cut(':')
-    :action(action) = protocol.parse(command else "") else panic("that's not an action")
-    _ = actions.perform(edit town, edit news, name, action)
+    _ = reply(edit town, name, command else "")
   }
 }

@@ -1,15 +1,12 @@
 // A hull is anything that a basket can be set down on, which is a canoe or a landing.
 import ./appointments { Appointment }
+import ./canoes { Load, Model }
 import ./clock { Turn }
 import ./goods { Cargo, Cowries, Good }
 import ./lake { Square }
 import ./routes { Pace }
 
-pub table Kind | max_kilos: Int {
-  trader       | 100
-  customer     | 75
-  landing      | 4_000
-}
+pub type Kind = trader | customer | landing
 
 pub data Hull {
   kind: Kind,
@@ -17,36 +14,44 @@ pub data Hull {
   cargo: Cargo = Cargo {},
   cowries: Cowries = 0,
   diary: List<Appointment> = [],  // Those that haven't ended, earliest first.
+  model: Model = :dugout,         // A customer's canoe paddles as a dugout does.
+} where kind is :trader or model is :dugout
+
+pub fn Hull.max_kilos(self) -> Int {
+  match @kind {
+    :trader => @model.full_load().max_kilos
+    :customer => 75
+    :landing => 4_000
+  }
 }
 
-pub fn Hull.is_overloaded(self) -> Bool { @cargo.kilos() > @kind.max_kilos }
+pub fn Hull.is_overloaded(self) -> Bool { @cargo.kilos() > @max_kilos() }
 
-pub fn Hull.has_room_for(self, good: Good) -> Bool {
-  @cargo.kilos() + good.kilos <= @kind.max_kilos
-}
+pub fn Hull.has_room_for(self, good: Good) -> Bool { @cargo.kilos() + good.kilos <= @max_kilos() }
 
 pub fn Hull.touches(self, other: Hull) -> Bool { lake.touches(@square, other.square) }
 
-table pace_with(kilos: Int) -> Pace {
-  0..=30  => :light
-  31..=70 => :laden
-  else    => :heavy
-}
+pub fn Hull.load(self) -> Load { @model.load_with(@cargo.kilos()) }
 
 pub fn Hull.pace(self) -> Pace {
-  claim result.strokes == strokes_with(@cargo.kilos())
+  claim result.strokes == strokes_with(@model, @cargo.kilos())
 
-  pace_with(@cargo.kilos())
+  @load().pace
 }
 
-spec fn strokes_with(kilos: Int) -> Int {
-  if kilos <= 30 { 6 } else if kilos <= 70 { 4 } else { 3 }
+spec fn strokes_with(model: Model, kilos: Int) -> Int {
+  match model {
+    :dugout => if kilos <= 30 { 6 } else if kilos <= 70 { 4 } else { 3 }
+    :skiff => if kilos <= 30 { 8 } else { 6 }
+    :barge => if kilos <= 150 { 4 } else { 3 }
+    :pirogue => if kilos <= 60 { 8 } else if kilos <= 120 { 6 } else { 4 }
+  }
 }
 
 // Whether one turn could take the canoe there, with its present load. That covers drifting too,
 // since even a heavy canoe can reach any water beside it.
 pub spec fn Hull.can_move_to(self, square: Square) -> Bool {
-  routes.can_paddle(@square, square, strokes_with(@cargo.kilos()))
+  routes.can_paddle(@square, square, strokes_with(@model, @cargo.kilos()))
 }
 
 pub fn Hull.turns_to(self, goal: Square) -> Int { routes.turns(@pace(), @square, goal) }
@@ -60,7 +65,7 @@ pub fn Hull.is_on_time(self, now: Turn) -> Bool {
   now < @diary[0].end()
     and @diary[0].is_reachable(@square, now, @pace())
     and every later in 0..@diary.size {
-      every earlier in 0..later { @diary[later].can_follow(@diary[earlier]) }
+      every earlier in 0..later { @diary[later].can_follow(@diary[earlier], @model) }
     }
 }
 
@@ -68,7 +73,7 @@ pub fn Hull.is_on_time(self, now: Turn) -> Bool {
 pub fn Hull.can_fit(self, now: Turn, wanted: Appointment) -> Bool {
   now < wanted.start
     and wanted.is_reachable(@square, now, @pace())
-    and @diary.all(booked => wanted.can_follow(booked) or booked.can_follow(wanted))
+    and @diary.all(booked => wanted.can_follow(booked, @model) or booked.can_follow(wanted, @model))
 }
 
 pub fn Hull.book(edit self, now: Turn, wanted: Appointment) {

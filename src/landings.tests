@@ -22,7 +22,7 @@ test "every landing can honor all of its offers, even on a full lake" (seed: Int
     deck = town.fleet.hulls[landing.name]
     bids = town.offers.filter(offer => offer.owner == landing.name and offer.side is :buy)
     expect bids.sum(bid => bid.baskets * bid.price) <= deck.cowries
-    expect deck.cargo.kilos() + bids.sum(bid => bid.baskets * bid.good.kilos) <= deck.kind.max_kilos
+    expect deck.cargo.kilos() + bids.sum(bid => bid.baskets * bid.good.kilos) <= deck.max_kilos()
   }
 }
 

@@ -1,6 +1,7 @@
 import random { Rng }
 import ./appointments { Appointment }
 import ./audit
+import ./canoes { Model }
 import ./goods { Cargo }
 import ./helpers { heard_by, play, say, town_of }
 import ./hulls { Hull }
@@ -311,15 +312,17 @@ fn random_crowd(edit rng: Rng) -> Town {
   names: List<Text> = ["ann", "bob", "cy", "di", "ed", "flo", "gus", "hal"]
   var town = Town {}
   for position, name in names {
+    model: Model = if position < 6 { Model.all[rng.below(4)] } else { :dugout }
     town.fleet.launch(name, Hull {
       kind: if position < 6 { :trader } else { :customer },
       square: helpers.at("H5") + rng.below(3) + lake.width * rng.below(2),
       cargo: Cargo {
-        fish: rng.below(if position < 6 { 7 } else { 4 }),
+        fish: rng.below(if position < 6 { plain_market.limit_of(model) / 10 - 3 } else { 4 }),
         produce: rng.below(3),
         meals: rng.below(3),
       },
       cowries: rng.below(20),
+      model,
     })
   }
 

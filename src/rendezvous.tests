@@ -1,8 +1,9 @@
 import random { Rng }
+import ./canoes { Model }
 import ./goods { Cargo }
 import ./helpers { at, fleet_of }
 import ./hulls { Hull }
-import ./plain_market { pace_of }
+import ./plain_market { limit_of, pace_of, pace_when_full }
 import ./routes
 
 fn plan(fleet: Fleet, earliest: Turn = 0, spare: Turn = 0) -> Text {
@@ -60,7 +61,7 @@ fn can_keep_all(hull: Hull, now: Int, plans: [Appointment]) -> Bool {
 
     square = plan.square
     time = plan.start + 6
-    pace = :heavy
+    pace = pace_when_full(hull)
   }
 
   true
@@ -91,7 +92,9 @@ fn random_fleet(edit rng: Rng) -> Fleet {
   var fleet = Fleet()
   for name in ["ann", "bob", "cy", "di"] {
     square = water[rng.below(water.size)]
-    fleet.launch(name, Hull { kind: :trader, square, cargo: Cargo { fish: rng.below(11) } })
+    model = Model.all[rng.below(4)]
+    cargo = Cargo { fish: rng.below(limit_of(model) / 10 + 1) }
+    fleet.launch(name, Hull { kind: :trader, square, cargo, model })
   }
 
   for _ in 0..rng.below(40) {

@@ -4,9 +4,10 @@ import ./lake { Direction, Square, square_count }
 
 // A canoe has this many strokes to spend in a turn, and can't save any for the next.
 pub table Pace | strokes: Int {
-  light        | 6
-  laden        | 4
-  heavy        | 3
+  swift        | 8
+  brisk        | 6
+  steady       | 4
+  slow         | 3
 }
 
 // What a canoe may do with so many strokes, as NOTES.md has it: go from square to square across
@@ -108,7 +109,7 @@ fn survey(pace: Pace) -> Crossings {
   crossings
 }
 
-const charts: [Crossings; 3] = [survey(:light), survey(:laden), survey(:heavy)]
+const charts: [Crossings; 4] = [survey(:swift), survey(:brisk), survey(:steady), survey(:slow)]
 
 pub fn turns(pace: Pace, from: Square, to: Square) -> Int { charts[Int(pace)][from][to] }
 

@@ -1,18 +1,18 @@
 import ./helpers { at }
 
 test "a load slows a canoe in still water" {
-  expect Pace.all.map(pace => turns(pace, at("C10"), at("A8"))) == [2, 2, 4]
-  expect Pace.all.map(pace => turns(pace, at("H6"), at("K6"))) == [1, 2, 3]
+  expect Pace.all.map(pace => turns(pace, at("C10"), at("A8"))) == [1, 2, 2, 4]
+  expect Pace.all.map(pace => turns(pace, at("H6"), at("K6"))) == [1, 1, 2, 3]
 }
 
 test "the current helps one way and hinders the other" {
-  expect turns(:heavy, at("E3"), at("K3")) == 2
-  expect turns(:heavy, at("K3"), at("E3")) == 6
+  expect turns(:slow, at("E3"), at("K3")) == 2
+  expect turns(:slow, at("K3"), at("E3")) == 6
 }
 
 test "hyacinth slows a canoe, and reeds stop it" {
-  expect turns(:light, at("H4"), at("J4")) == 1 and turns(:laden, at("H5"), at("J5")) == 2
-  expect turns(:light, at("H6"), at("G6")) == no_route
+  expect turns(:brisk, at("H4"), at("J4")) == 1 and turns(:steady, at("H5"), at("J5")) == 2
+  expect turns(:brisk, at("H6"), at("G6")) == no_route
 }
 
 test "paddling reaches any water from any other in the charted time" {
@@ -41,7 +41,8 @@ test "a lighter canoe is never slower, and a detour is never quicker" {
   pace = each(Pace.all)
   for from in 0..square_count {
     for to in 0..square_count {
-      expect turns(:light, from, to) <= turns(:laden, from, to) <= turns(:heavy, from, to)
+      expect turns(:swift, from, to) <= turns(:brisk, from, to)
+      expect turns(:brisk, from, to) <= turns(:steady, from, to) <= turns(:slow, from, to)
       for via in 0..square_count {
         expect turns(pace, from, to) <= turns(pace, from, via) + turns(pace, via, to)
       }

@@ -23,7 +23,7 @@ const introduction = """
   You can make an offer from anywhere, but baskets pass only while the two of you touch,
   or are joined by touching hulls. So `go` to a landing, and `meet` a canoe. Or drift on
   the current and call out a bargain, and customers will paddle over and tie up.
-  Over 30 kg slows you down, and over 70 kg slows you more. Load up before you `meet`.
+  Over 30 kg slows a dugout, and over 70 kg slows it more. Load up before you `meet`.
   """
 
 pub fn help() -> Text { "{introduction}\n\nCommands:\n{columns(protocol.usages())}" }
@@ -65,10 +65,11 @@ fn meeting_text(town: Town, name: Str, meeting: Meeting) -> Text {
 pub fn look(town: Town, name: Str) -> Text {
   canoe = town.fleet.hulls[name]
   time = "Day {town.day}, {clock.label(town.fleet.now)}"
-  load = "{canoe.cargo.kilos()} of {canoe.kind.max_kilos} kg, {canoe.pace().name}"
+  load = "{canoe.cargo.kilos()} of {canoe.max_kilos()} kg, {canoe.load().name}"
   var lines: List<Text> = [
     "{time}. You're at {lake.label(canoe.square)}, {helm_text(town, name)}.",
     "You have {canoe.cowries} cowries, and carry {cargo_text(canoe.cargo)} ({load}).",
+    "Your canoe is a {canoe.model.name}, with {canoe.pace().strokes} strokes a turn.",
   ]
 
   alongside = town.fleet.hulls.keys()

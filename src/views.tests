@@ -4,6 +4,7 @@ test "look shows the load and what's alongside" {
   expect look(town_of([("ann", "C2", 4), ("bob", "C3", 0), ("cy", "D3", 0)]), "ann") == """
     Day 1, 06:00. You're at C2, resting.
     You have 20 cowries, and carry 4 fish (40 of 100 kg, laden).
+    Your canoe is a dugout, with 4 strokes a turn.
     Alongside: acadja, bob.
     """
 }
