@@ -8,11 +8,12 @@ fn light(pace: Pace, max_kilos: Int) -> Load { Load { name: "light", pace, max_k
 fn laden(pace: Pace, max_kilos: Int) -> Load { Load { name: "laden", pace, max_kilos } }
 fn heavy(pace: Pace, max_kilos: Int) -> Load { Load { name: "heavy", pace, max_kilos } }
 
-pub table Model | loads: [Load] {
-  dugout        | [light(:brisk, 30), laden(:steady, 70), heavy(:slow, 100)]
-  skiff         | [light(:swift, 30), laden(:brisk, 60)]
-  barge         | [light(:steady, 150), heavy(:slow, 300)]
-  pirogue       | [light(:swift, 60), laden(:brisk, 120), heavy(:steady, 160)]
+// `baskets_per_turn` is how many each of the canoe's offers to buy can take.
+pub table Model | baskets_per_turn: Int | loads: [Load] {
+  dugout        | 3                     | [light(:brisk, 30), laden(:steady, 70), heavy(:slow, 100)]
+  skiff         | 3                     | [light(:swift, 30), laden(:brisk, 60)]
+  barge         | 6                     | [light(:steady, 150), heavy(:slow, 300)]
+  pirogue       | 3                     | [light(:swift, 60), laden(:brisk, 120), heavy(:steady, 160)]
 }
 
 pub fn Model.full_load(self) -> Load { @loads[@loads.size - 1] }

@@ -11,9 +11,6 @@ import ./town { Town }
 
 const max_offers_per_trader = 8
 
-// How many baskets one offer to buy can take in a turn.
-const baskets_per_turn = 3
-
 // ## Offers
 
 pub fn call(edit town: Town, edit news: News, take offer: Offer) {
@@ -76,7 +73,7 @@ fn fill_offers(edit town: Town, edit news: News) {
   claim is_fair(old town, town, old news.trades, news.trades)
 
   queue = line_up(town)
-  var allowances = List.filled(town.offers.size, baskets_per_turn)
+  var allowances = town.offers.map(offer => town.fleet.hulls[offer.owner].model.baskets_per_turn)
   for at, stall in queue {
     invariant is_fair(old town, town, old news.trades, news.trades)
 

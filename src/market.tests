@@ -3,7 +3,7 @@ import ./appointments { Appointment }
 import ./audit
 import ./canoes { Model }
 import ./goods { Cargo }
-import ./helpers { heard_by, play, say, town_of }
+import ./helpers { heard_by, play, say, town_of, town_with_ann, trader }
 import ./hulls { Hull }
 import ./plain_market
 
@@ -105,6 +105,28 @@ test "an offer to buy takes three baskets a turn in all, however many sellers th
   ])
   _ = play(edit town, 1)
   expect town.holdings("cy") == (3, 16)
+}
+
+test "a barge takes six baskets a turn, until another would overload it" {
+  var town = town_with_ann(trader(:barge, "C2"))
+  say(edit town, ["ann: buy 31 fish from acadja"])
+  for turn in 1..=5 {
+    expect purchases(play(edit town, 1), "ann") == ["You buy 6 fish from acadja for 54 cowries."]
+    expect town.fleet.hulls["ann"].load().name == if turn <= 2 { "light" } else { "heavy" }
+  }
+
+  expect heard_by(play(edit town, 1), "ann")
+    .has("Your offer to buy 1 fish from acadja at 9 is held up: another basket would overload ann.")
+  expect town.holdings("ann") == (30, 2000 - 270)
+}
+
+test "only the buyer's canoe decides how many baskets pass in a turn" {
+  (buyer, seller) = (each(Model.all), each(Model.all))
+  var town = town_with_ann(trader(buyer, "I2"))
+  town.fleet.launch("bob", trader(seller, "I2", 6))
+  say(edit town, ["bob: sell 6 fish at 1", "ann: buy 6 fish at 1"])
+  _ = play(edit town, 1)
+  expect town.holdings("ann").0 == if buyer is :barge { 6 } else { 3 }
 }
 
 test "an offer can't be made to oneself, or to someone who isn't on the lake" {
@@ -334,7 +356,7 @@ fn random_crowd(edit rng: Rng) -> Town {
       owner: names[rng.below(8)],
       side: Side.all[rng.below(2)],
       good: Good.all[rng.below(3)],
-      baskets: 1 + rng.below(6),
+      baskets: 1 + rng.below(8),
       price: 1 + rng.below(3),
       partner: names.get(rng.below(20)),
     })

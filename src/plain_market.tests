@@ -130,8 +130,9 @@ fn queue(town: Town) -> List<Pair> {
 }
 
 fn Outcome.can_trade(self, town: Town, pair: Pair) -> Bool {
+  allowance = if @hulls[pair.sale.buyer].model is :barge { 6 } else { 3 }
   @offers[pair.a].baskets > 0
-    and @offers[pair.b].baskets > max(town.offers[pair.b].baskets - 3, 0)
+    and @offers[pair.b].baskets > max(town.offers[pair.b].baskets - allowance, 0)
     and @can_sell(pair.sale, town.fleet.now)
 }
 
