@@ -11,6 +11,7 @@ import ./protocol { Action, Order }
 import ./rafts
 import ./refusal { Refusal }
 import ./town { Meeting, Town }
+import ./yard
 
 // Returns the reply.
 pub fn perform(edit town: Town, edit news: News, name: Str, action: Action) -> Text {
@@ -25,9 +26,14 @@ pub fn perform(edit town: Town, edit news: News, name: Str, action: Action) -> T
     other == name or town.course_of(other) == (old town).course_of(other)
   }
 
-  // No command moves the clock or a hull, or changes what any hull holds.
+  // No command moves the clock or a hull, or changes any cargo. Only a refit that goes through
+  // changes a canoe or its cowries, and then just the trader's own.
   claim town.fleet.now == (old town).fleet.now and town.day == (old town).day
-  claim fleet.differ_only_in_diaries((old town).fleet, town.fleet)
+  claim if succeeds and action is :refit(model) {
+    fleet.is_refitted((old town).fleet, town.fleet, name, model)
+  } else {
+    fleet.differ_only_in_diaries((old town).fleet, town.fleet)
+  }
 
   // Only its host proposes a meeting, and only its guest agrees to it, which a customer does at
   // once.
@@ -80,6 +86,11 @@ pub fn perform(edit town: Town, edit news: News, name: Str, action: Action) -> T
     :untie => {
       rafts.untie(edit town, edit news, name)
       "You let go of the ropes."
+    }
+    :refit(model) => {
+      cost = yard.refit(edit town, edit news, name, model)
+      payment = if cost < 0 { "get {-cost} cowries back" } else { "pay {cost} cowries" }
+      "You take a {model.name}, and {payment}."
     }
   }
 }

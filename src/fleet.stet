@@ -2,6 +2,7 @@
 // happen, and the rules here decide.
 import server/store
 import ./appointments { Appointment }
+import ./canoes { Model }
 import ./clock { Turn }
 import ./goods { Good, Price }
 import ./hulls { Hull }
@@ -14,11 +15,14 @@ pub type Fleet { pub readonly now: Turn = 0, pub readonly hulls: Map<Text, Hull>
   // Every canoe can still keep all of its appointments.
   claim every _, hull in @hulls { hull.is_on_time(@now) }
 
-  // While a hull is on the lake, it keeps its kind, and so its load limit. Only a turn moves it,
-  // and only a sale changes what it holds.
+  // While a hull is on the lake, it keeps its kind, and only a refit changes its model, and so its
+  // load limit. Only a turn moves it, only a sale changes its cargo, and only a sale or a refit
+  // changes its cowries.
   claim every method { keeps_kinds(old @hulls, @hulls) }
+  claim every method except [refit] { keeps_models(old @hulls, @hulls) }
   claim every method except [advance] { keeps_squares(old @hulls, @hulls) }
-  claim every method except [pass_basket] { keeps_holdings(old @hulls, @hulls) }
+  claim every method except [pass_basket] { keeps_cargoes(old @hulls, @hulls) }
+  claim every method except [pass_basket, refit] { keeps_cowries(old @hulls, @hulls) }
 
   // No hull appears or vanishes, and an appointment is dropped only by time or by calling it off.
   claim every method except [launch] {
@@ -42,16 +46,17 @@ pub proof fn no_canoe_is_overloaded(fleet: Fleet, name: Text) {
   spec kilos = 10 * hull.cargo.fish + 15 * hull.cargo.produce + 5 * hull.cargo.meals
 
   claim kilos == hull.cargo.kilos()
-  claim if hull.kind is :trader {
-    kilos <= match hull.model {
-      :dugout => 100
-      :skiff => 60
-      :barge => 300
-      :pirogue => 160
-    }
-  }
-
+  claim if hull.kind is :trader { kilos <= limit_of(hull.model) }
   claim if hull.kind is :customer { kilos <= 75 }
+}
+
+spec fn limit_of(model: Model) -> Int {
+  match model {
+    :dugout => 100
+    :skiff => 60
+    :barge => 300
+    :pirogue => 160
+  }
 }
 
 pub fn Fleet.new() -> Fleet { Fleet {} }
@@ -78,9 +83,13 @@ pub fn Fleet.haul_out(edit self, name: Str) {
 
 spec fn keeps_kinds(before: Map<Text, Hull>, after: Map<Text, Hull>) -> Bool {
   every name, earlier in before {
-    if after.get(name) is some(later) {
-      later.kind == earlier.kind and later.model == earlier.model
-    }
+    if after.get(name) is some(later) { later.kind == earlier.kind }
+  }
+}
+
+spec fn keeps_models(before: Map<Text, Hull>, after: Map<Text, Hull>) -> Bool {
+  every name, earlier in before {
+    if after.get(name) is some(later) { later.model == earlier.model }
   }
 }
 
@@ -90,11 +99,15 @@ spec fn keeps_squares(before: Map<Text, Hull>, after: Map<Text, Hull>) -> Bool {
   }
 }
 
-spec fn keeps_holdings(before: Map<Text, Hull>, after: Map<Text, Hull>) -> Bool {
+spec fn keeps_cargoes(before: Map<Text, Hull>, after: Map<Text, Hull>) -> Bool {
   every name, earlier in before {
-    if after.get(name) is some(later) {
-      later.cargo == earlier.cargo and later.cowries == earlier.cowries
-    }
+    if after.get(name) is some(later) { later.cargo == earlier.cargo }
+  }
+}
+
+spec fn keeps_cowries(before: Map<Text, Hull>, after: Map<Text, Hull>) -> Bool {
+  every name, earlier in before {
+    if after.get(name) is some(later) { later.cowries == earlier.cowries }
   }
 }
 
@@ -108,8 +121,10 @@ pub spec fn differ_only_in_diaries(before: Fleet, after: Fleet) -> Bool {
   (every name, _ in before.hulls { after.hulls.has(name) })
     and (every name, _ in after.hulls { before.hulls.has(name) })
     and keeps_kinds(before.hulls, after.hulls)
+    and keeps_models(before.hulls, after.hulls)
     and keeps_squares(before.hulls, after.hulls)
-    and keeps_holdings(before.hulls, after.hulls)
+    and keeps_cargoes(before.hulls, after.hulls)
+    and keeps_cowries(before.hulls, after.hulls)
 }
 
 // ## Time
@@ -275,5 +290,79 @@ spec fn is_unbroken(afloat: Map<Text, Hull>, sale: Sale, chain: [Text]) -> Bool 
 spec fn has_gained(before: Hull, after: Hull, good: Good, baskets: Int, cowries: Int) -> Bool {
   after.diary == before.diary and after.cowries == before.cowries + cowries and every kind: Good {
     after.cargo.count(kind) == before.cargo.count(kind) + if kind == good { baskets } else { 0 }
+  }
+}
+
+// ## Refitting
+
+// Why a trader can't have another canoe.
+pub type Snag =
+  | same_canoe
+  | away_from_yard
+  | short_by(cowries: Int)
+  | overloaded_by(kilos: Int)
+  | late_for(Appointment)
+
+// Returns what the trader paid, which is negative if they got cowries back.
+pub fn Fleet.refit(edit self, name: Str, model: Model) -> Int fails Snag {
+  require @hulls.get(name)?.kind == :trader
+
+  spec before = (old @hulls)[name]
+
+  claim if succeeds {
+    is_refitted(old self, self, name, model) and result == before.cowries - @hulls[name].cowries
+  }
+
+  claim if fails { identical(self, old self) }
+
+  // At the yard, given the cowries and the room, only an appointment can stop a change of canoe.
+  claim if before.model != model
+      and is_at_yard(before)
+      and before.cowries >= price_of(model) - price_of(before.model) / 2
+      and before.cargo.kilos() <= limit_of(model) {
+    succeeds or before.diary.size > 0
+  }
+
+  var hull = copy @hulls[name]
+  if hull.model == model { fail Snag.same_canoe }
+  if not lake.touches(hull.square, canoes.yard_square) { fail Snag.away_from_yard }
+
+  cost = model.cost_in_place_of(hull.model)
+  if hull.cowries < cost { fail Snag.short_by(cost - hull.cowries) }
+
+  hull.model = model
+  hull.cowries -= cost
+  if hull.is_overloaded() {
+    fail Snag.overloaded_by(hull.cargo.kilos() - hull.max_kilos())
+  }
+
+  if not hull.is_on_time(@now) { fail Snag.late_for(hull.first_out_of_reach(@now)) }
+  @hulls[name] = hull
+  cost
+}
+
+// Whether a trader at the yard has taken this canoe, for its price less half the old one's, and
+// nothing else about any hull has changed.
+pub spec fn is_refitted(before: Fleet, after: Fleet, name: Str, model: Model) -> Bool {
+  before.hulls.get(name) is some(earlier)
+    and after.hulls.get(name) is some(later)
+    and earlier.kind is :trader
+    and is_at_yard(earlier)
+    and later == Hull { ..earlier, model, cowries: later.cowries }
+    and later.cowries == earlier.cowries - price_of(model) + price_of(earlier.model) / 2
+    and every other: Text {
+      other == name or after.hulls.get(other) == before.hulls.get(other)
+    }
+}
+
+// Dossou is at G1, which is square 6.
+spec fn is_at_yard(hull: Hull) -> Bool { lake.touches(hull.square, 6) }
+
+spec fn price_of(model: Model) -> Int {
+  match model {
+    :dugout => 0
+    :skiff => 300
+    :barge => 500
+    :pirogue => 1500
   }
 }

@@ -69,6 +69,17 @@ pub fn Hull.is_on_time(self, now: Turn) -> Bool {
     }
 }
 
+pub fn Hull.first_out_of_reach(self, now: Turn) -> Appointment {
+  require not @is_on_time(now)
+
+  for position, booked in @diary {
+    so_far = Hull { ..self, diary: copy @diary[..position + 1] }
+    if not so_far.is_on_time(now) { return booked }
+  }
+
+  panic("the whole diary is out of reach")
+}
+
 // Whether the canoe could keep this appointment, and still keep those that it has.
 pub fn Hull.can_fit(self, now: Turn, wanted: Appointment) -> Bool {
   now < wanted.start

@@ -7,6 +7,7 @@ import system
 import tasks
 import server/listener
 import server/saved_state
+import ./actions
 import ./customers
 import ./days
 import ./fleet { Fleet }
@@ -17,6 +18,7 @@ import ./presence { Connections, Player, Presence }
 import ./state { database, State }
 import ./talk
 import ./ticker
+import ./yard
 
 // No code gets round the market's claims, or drops an appointment without calling its meeting off.
 claim never uses Fleet.pass_basket except [market.trade]
@@ -37,7 +39,12 @@ claim never uses Fleet.launch except [
   landings.open_for_the_day,
 ]
 
+// A canoe is changed only by a command.
+claim never uses Fleet.refit except [yard.refit]
+claim never uses yard.refit except [actions.perform]
+
 // Every command comes from a player who has signed in.
+claim never uses actions.perform except [State.perform]
 claim never uses State.perform except [talk.respond]
 claim never uses talk.respond except [talk.handle_connection]
 

@@ -1,4 +1,5 @@
 // Turns a line from a player who has signed in into a request.
+import ./canoes { Model }
 import ./clock { Turn }
 import ./goods { Baskets, Good, Price }
 import ./offers { Side }
@@ -19,6 +20,7 @@ pub type Action =
   | meet(guest: Text, earliest: Turn)
   | accept(Text)
   | cancel(Text)
+  | refit(Model)
 
 pub type Request = view(View) | action(Action) | quit
 
@@ -35,6 +37,7 @@ table Verb | usage: Str                          | purpose: Str {
   cancel   | "cancel NAME"                       | "turn down a proposal, or call off a meeting"
   tie      | "tie NAME"                          | "tie up to a canoe, and drift as it does"
   untie    | "untie"                             | "let go of all ropes"
+  refit    | "refit CANOE"                       | "at the yard, change your canoe for another"
   report   | "report [DAY] [PAGE]"               | "a day's trades and missed connections"
   help     | "help"                              | "this list"
   quit     | "quit"                              | "leave; your canoe is kept for you"
@@ -71,6 +74,7 @@ pub fn parse(line: [u8]) -> Request {
     ["cancel", name] => :action(:cancel(name))
     ["tie", name] | ["tie", "to", name] => :action(:tie(name))
     ["untie"] => :action(:untie)
+    ["refit", model] => :action(:refit(parse_model(model)))
     [word, ..] => {
       verb = Verb.from_name(word) else fail Refusal("There's no such command. Try `help`.")
       fail Refusal("Type it like this: {verb.usage}")
@@ -94,6 +98,11 @@ fn parse_order(side: Side, count: Str, good: Str, rest: [Str]) -> Order {
 fn parse_good(word: Str) -> Good {
   if word == "meal" { return :meals }
   Good.from_name(word) else fail Refusal("The goods are fish, produce and meals.")
+}
+
+fn parse_model(word: Str) -> Model {
+  Model.from_name(word)
+    else fail Refusal("There's no such canoe. The canoes are dugout, skiff, barge and pirogue.")
 }
 
 fn parse_price(word: Str) -> Price { parse_number(word, goods.max_price, "A price") }

@@ -1,0 +1,150 @@
+import ./appointments { Appointment }
+import ./clock
+import ./helpers { at, heard_by, play, reply, say, square_of, town_with_ann, trader }
+import ./hulls { Hull }
+import ./town { Meeting }
+import ./views
+
+// The reply to ann's refit, or why it's refused, in which case nothing may change.
+fn Town.ask_for(edit self, canoe: Str) -> Text {
+  before = copy self
+  reply(edit self, "ann", "refit {canoe}") catch refusal {
+    expect self == before
+    refusal.reason
+  }
+}
+
+fn Town.purse(self) -> Int { @fleet.hulls["ann"].cowries }
+
+test "a refit costs the new canoe's price, less half the old one's" {
+  var town = town_with_ann(trader(:dugout, "G2", cowries: 1000))
+  dossou = town.fleet.hulls["dossou"]
+  expect town.ask_for("skiff") == "You take a skiff, and pay 300 cowries."
+  expect town.ask_for("barge") == "You take a barge, and pay 350 cowries."
+  expect town.purse() == 350
+  expect town.ask_for("dugout") == "You take a dugout, and get 250 cowries back."
+  expect town.purse() == 600 and town.fleet.hulls["dossou"] == dossou
+
+  expect town.ask_for("dugout") == "You have a dugout already."
+  expect town.ask_for("raft")
+    == "There's no such canoe. The canoes are dugout, skiff, barge and pirogue."
+  expect town.ask_for("pirogue") == "You're short of cowries for a pirogue, by 900."
+}
+
+test "everyone hears of a refit" {
+  var town = town_with_ann(trader(:dugout, "G2")), news = News {}
+  _ = refit(edit town, edit news, "ann", :skiff)
+  expect heard_by(news, each("ann", "bob")) == ["ann launches a skiff."]
+}
+
+test "a refit works on each side of dossou, with just enough cowries" {
+  side = each("F1", "G2", "H1")
+  var town = town_with_ann(trader(:dugout, side, cowries: 300))
+  expect town.ask_for("skiff").starts_with("You take")
+  expect town.purse() == 0
+
+  town = town_with_ann(trader(:dugout, side, cowries: 299))
+  expect town.ask_for("skiff") == "You're short of cowries for a skiff, by 1."
+}
+
+test "it's not enough to be tied to a canoe that's at the yard" {
+  var town = town_with_ann(trader(:dugout, "H2", cowries: each(299, 300)), [("bob", "G2", 0)])
+  if each(false, true) { say(edit town, ["ann: tie bob"]) }
+  expect town.ask_for("skiff") == "Your canoe isn't touching dossou, where the yard is."
+}
+
+test "the cargo has to fit in the new canoe" {
+  var canoe = trader(:dugout, "G2", 6)
+  canoe.cargo.meals = 1
+  var town = town_with_ann(canoe)
+  expect town.ask_for("skiff") == "Your cargo wouldn't fit in a skiff, by 5 kg."
+
+  town = town_with_ann(trader(:barge, "G2", 30, 1730))
+  expect town.ask_for("pirogue") == "Your cargo wouldn't fit in a pirogue, by 140 kg."
+}
+
+test "a full skiff hands on no basket, but the barge that replaces it does" {
+  var town = town_with_ann(trader(:dugout, "G2", 6), [("bob", "H2", 1)])
+  say(edit town, ["ann: refit skiff", "bob: sell 1 fish to dossou"])
+  expect views.look(town, "ann")
+    .contains("(60 of 60 kg, laden).\nYour canoe is a skiff, with 6 strokes a turn.")
+  expect play(edit town, 1).trades.is_empty()
+
+  say(edit town, ["ann: refit barge"])
+  expect heard_by(play(edit town, 1), "bob")
+    .any(text => text.starts_with("You sell 1 fish to dossou") and text.ends_with("by way of ann."))
+}
+
+test "a refit keeps the trader's course or rope, offers and meetings" {
+  var town = town_with_ann(trader(:dugout, "G2", 3), [("bob", "G2", 0), ("cy", "H2", 0)])
+  say(edit town, ["ann: {each("go p10", "tie bob")}", "cy: tie ann", "ann: sell 3 fish at 99"])
+  say(edit town, ["ann: meet bob", "bob: accept ann", "ann: meet cy after 12:00"])
+  before = copy town
+  say(edit town, ["ann: refit barge"])
+  expect town == Town { ..before, fleet: town.fleet }
+  expect town.fleet.hulls["ann"]
+    == Hull { ..before.fleet.hulls["ann"], model: :barge, cowries: 1500 }
+}
+
+test "there's no refit in the turn after dusk" {
+  var town = town_with_ann(trader(:dugout, "G2"))
+  _ = play(edit town, clock.dusk)
+  expect town.ask_for("skiff") == "The market has closed. Dawn is a moment away."
+}
+
+// ## Meetings
+
+fn at_seven(model: Model) -> Town {
+  var town = town_with_ann(trader(model, "G2"), [("bob", "P10", 0), ("cy", "P10", 0)])
+  _ = play(edit town, 12)
+  town
+}
+
+fn Town.propose(edit self, guest: Str, label: Str, time: Str) {
+  start = clock.parse(time) else panic("that's not a time")
+  @meetings.push(Meeting {
+    host: "ann",
+    guest,
+    appointment: Appointment { square: at(label), start },
+  })
+}
+
+fn Town.agree(edit self, guest: Str, label: Str, time: Str) {
+  @propose(guest, label, time)
+  say(edit self, ["{guest}: accept ann"])
+}
+
+test "a canoe that's too slow for an agreed meeting is refused" {
+  var town = at_seven(:dugout)
+  town.agree("bob", "P10", "07:25")
+  expect town.ask_for("barge") == "In a barge, you'd be late for your meeting with bob."
+  expect town.ask_for("skiff").starts_with("You take")
+}
+
+test "a canoe that's only just fast enough gets there on time" {
+  var town = at_seven(:dugout)
+  town.agree("bob", "P10", "07:30")
+  say(edit town, ["ann: refit barge"])
+  _ = play(edit town, 6)
+  expect square_of(town, "ann") == "P10"
+}
+
+test "a proposal that the new canoe couldn't keep lapses at once" {
+  var town = at_seven(:dugout), news = News {}
+  town.propose("bob", "P10", "07:25")
+  _ = refit(edit town, edit news, "ann", :barge)
+  expect news.misses == ["ann's proposal to meet bob lapsed."] and town.meetings.is_empty()
+}
+
+test "travel between two meetings is planned for the new canoe's full load" {
+  (time, fast_enough) = each(("08:50", ""), ("09:00", "pirogue"), ("09:10", "dugout barge pirogue"))
+  canoe = each("dugout", "barge", "pirogue")
+  var town = at_seven(:skiff)
+  town.agree("bob", "G2", "08:00")
+  town.agree("cy", "P10", time)
+  if fast_enough.contains(canoe) {
+    expect town.ask_for(canoe).starts_with("You take")
+  } else {
+    expect town.ask_for(canoe) == "In a {canoe}, you'd be late for your meeting with cy."
+  }
+}
