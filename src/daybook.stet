@@ -1,8 +1,8 @@
-// Each day's trades and missed connections, and the report on them.
+// Each day's trades, missed connections and refits, and the report on them.
 import server/store
 import ./clock { Turn }
 import ./goods { Good }
-import ./news { News, Trade }
+import ./news { News, Refit, Trade }
 import ./refusal { Refusal }
 import ./town { Town }
 
@@ -25,6 +25,8 @@ data TradeLine {
 
 data MissLine { first: Turn, text: Text, times: Int = 0 }
 
+data RefitLine { time: Turn, refit: Refit }
+
 data TradeIndexes { subject: store.Index<(Int, Text, Text, Text)> }
 data MissIndexes { subject: store.Index<(Int, Text)> }
 
@@ -44,6 +46,7 @@ data Totals { baskets: Int = 0, cowries: Int = 0, gains: Map<Text, Int> = Map() 
 pub type Daybook {
   trades: store.Table<LineKey, TradeLine, store.InMemory, TradeIndexes> = store.Table(),
   misses: store.Table<LineKey, MissLine, store.InMemory, MissIndexes> = store.Table(),
+  refits: store.Table<LineKey, RefitLine> = store.Table(),
   totals: store.Table<Int, Totals> = store.Table(),
 }
 
@@ -56,6 +59,12 @@ pub fn Daybook.new() -> Daybook { Daybook {} }
 pub fn Daybook.record(edit self, town: Town, news: News) {
   for trade in news.trades { @record_trade(town, trade) }
   for text in news.misses { @record_miss(town, text) }
+  for refit in news.refits {
+    @refits.insert((town.day, @refits.count_under(town.day)), RefitLine {
+      time: town.fleet.now,
+      refit,
+    })
+  }
 
   @forget(town.day - days_kept)
 }
@@ -95,6 +104,7 @@ fn Daybook.record_miss(edit self, town: Town, text: Str) {
 fn Daybook.forget(edit self, day: Int) {
   for key in @trades.all().under(day).keys() { @trades.remove(key) }
   for key in @misses.all().under(day).keys() { @misses.remove(key) }
+  for key in @refits.all().under(day).keys() { @refits.remove(key) }
 
   @totals.remove(day)
 }
@@ -109,6 +119,12 @@ fn MissLine.sentence(self) -> Text {
   "{clock.label(@first)} {@text}{if @times > 1 { " ({@times} times)" } else { "" }}"
 }
 
+fn RefitLine.sentence(self) -> Text {
+  Refit { trader, model, cost } = @refit
+  payment = if cost < 0 { "got {-cost} back" } else { "paid {cost}" }
+  "{clock.label(@time)} {trader} took a {model.name}, and {payment}."
+}
+
 fn Totals.summary(self) -> Text {
   sold =
     "{@baskets.with_noun("basket", "baskets")} sold for {@cowries.with_noun("cowrie", "cowries")}."
@@ -118,7 +134,7 @@ fn Totals.summary(self) -> Text {
   "{sold} Best gains: {best.join(", ")}."
 }
 
-// Pages count from 1, and each has its share of both sections.
+// Pages count from 1, and each has its share of every section.
 pub fn Daybook.report(self, today: Int, day: Int, page: Int) -> Text {
   oldest = max(today - days_kept + 1, 1)
   if not (oldest <= day <= today) {
@@ -127,7 +143,9 @@ pub fn Daybook.report(self, today: Int, day: Int, page: Int) -> Text {
 
   trade_count = @trades.count_under(day)
   miss_count = @misses.count_under(day)
-  last_page = max(max(trade_count, miss_count).ceil_div(lines_per_section), 1)
+  refit_count = @refits.count_under(day)
+  longest = max(max(trade_count, miss_count), refit_count)
+  last_page = max(longest.ceil_div(lines_per_section), 1)
   if not (1 <= page <= last_page) { fail Refusal("That report ends at page {last_page}.") }
 
   start = (day, (page - 1) * lines_per_section)
@@ -139,6 +157,11 @@ pub fn Daybook.report(self, today: Int, day: Int, page: Int) -> Text {
 
   text.add("\nMissed connections: {miss_count}")
   for row in @misses.all().under(day).from(start).limit(lines_per_section) {
+    text.add("\n  {row.value().sentence()}")
+  }
+
+  if refit_count > 0 { text.add("\nRefits: {refit_count}") }
+  for row in @refits.all().under(day).from(start).limit(lines_per_section) {
     text.add("\n  {row.value().sentence()}")
   }
 

@@ -1,4 +1,5 @@
 // What a command or a turn has to make known. The rules only collect it, and the State delivers it.
+import ./canoes { Model }
 import ./fleet { Sale }
 
 // A notice with no reader is for everyone.
@@ -6,8 +7,16 @@ pub data Notice { reader: Text?, text: Text }
 
 pub data Trade { sale: Sale, baskets: Int }
 
-// The trades and the missed connections are for the day's report.
-pub data News { notices: List<Notice> = [], trades: List<Trade> = [], misses: List<Text> = [] }
+// The cost is negative if the trader got cowries back.
+pub data Refit { trader: Text, model: Model, cost: Int }
+
+// The trades, the missed connections and the refits are for the day's report.
+pub data News {
+  notices: List<Notice> = [],
+  trades: List<Trade> = [],
+  misses: List<Text> = [],
+  refits: List<Refit> = [],
+}
 
 pub fn News.tell(edit self, reader: Str, take text: Text) { @notices.push(Notice { reader, text }) }
 
@@ -26,6 +35,11 @@ pub fn News.add_trade(edit self, sale: Sale, baskets: Int, chain: [Text]) {
 pub fn News.add_miss(edit self, parties: [Text], take text: Text) {
   for party in parties { @tell(party, text) }
   @misses.push(text)
+}
+
+pub fn News.add_refit(edit self, take refit: Refit) {
+  @announce("{refit.trader} launches a {refit.model.name}.")
+  @refits.push(refit)
 }
 
 pub fn Notice.is_for(self, name: Str) -> Bool { @reader is none or @reader == name }

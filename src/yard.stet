@@ -1,7 +1,7 @@
 // The boatyard, where a trader changes one canoe for another.
 import ./canoes { Model }
 import ./fleet { Snag }
-import ./news { News }
+import ./news { News, Refit }
 import ./refusal { Refusal }
 import ./town { Town }
 
@@ -17,7 +17,7 @@ pub fn refit(edit town: Town, edit news: News, name: Str, model: Model) -> Int {
   }
 
   cost = town.fleet.refit(name, model) catch snag { fail Refusal(explain(town, name, model, snag)) }
-  news.announce("{name} launches a {model.name}.")
+  news.add_refit(Refit { trader: name, model, cost })
   town.drop_stale_proposals(edit news)
   cost
 }
