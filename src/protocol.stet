@@ -9,7 +9,7 @@ import ./refusal { Refusal }
 pub type Audience = everyone(Price) | partner(name: Text, price: Price?)
 pub data Order { side: Side, baskets: Baskets, good: Good, audience: Audience }
 
-pub type View = help | look | map | offers(Good?) | report(day: Int?, page: Int)
+pub type View = help | look | map | canoes | offers(Good?) | report(day: Int?, page: Int)
 
 pub type Action =
   | go(place: Text)
@@ -37,6 +37,7 @@ table Verb | usage: Str                          | purpose: Str {
   cancel   | "cancel NAME"                       | "turn down a proposal, or call off a meeting"
   tie      | "tie NAME"                          | "tie up to a canoe, and drift as it does"
   untie    | "untie"                             | "let go of all ropes"
+  canoes   | "canoes"                            | "what the yard has, and what you'd pay"
   refit    | "refit CANOE"                       | "at the yard, change your canoe for another"
   report   | "report [DAY] [PAGE]"               | "a day's trades and missed connections"
   help     | "help"                              | "this list"
@@ -56,6 +57,7 @@ pub fn parse(line: [u8]) -> Request {
   match words {
     [] | ["look"] => :view(:look)
     ["map"] => :view(:map)
+    ["canoes"] => :view(:canoes)
     ["help"] => :view(:help)
     ["quit"] => :quit
     ["go", place] | ["go", "to", place] => :action(:go(place))

@@ -1,6 +1,8 @@
 expect parse("  GO to  F4 ") == :action(:go("f4"))
 expect parse("") == :view(:look)
 expect parse("go") fails Refusal { reason: "Type it like this: go PLACE" }
+expect parse("canoes") == :view(:canoes) and parse("Refit SKIFF") == :action(:refit(:skiff))
+expect parse("refit") fails Refusal { reason: "Type it like this: refit CANOE" }
 expect parse("swim") fails Refusal { reason: "There's no such command. Try `help`." }
 expect parse("go \u{1b}[2J") fails Refusal { reason: "Please type plain ASCII." }
 

@@ -124,6 +124,7 @@ pub fn State.show(self, name: Str, view: View) -> Text {
     :help => views.help()
     :look => views.look(@town, name)
     :map => views.map(@town, name)
+    :canoes => views.price_list(@town, name)
     :offers(good) => views.open_offers(@town, name, good)
     :report(day, page) => @report(day, page)
   }

@@ -125,6 +125,7 @@ fn seen_by_outsider(secrets: [Text]) -> List<Text> {
     "help",
     "look",
     "map",
+    "canoes",
     "offers",
     "offers fish",
     "report",
@@ -217,7 +218,7 @@ fn Game.act_at_random(edit self) {
     misses = @auditor.audit_command(before, @state.town, name, command)
     @events.push((before.fleet.now, News { misses }))
 
-    view = audit.one_of(edit @rng, ["look", "map", "offers"])
+    view = audit.one_of(edit @rng, ["look", "map", "offers", "canoes"])
     expect not @state.answer(name, view).starts_with("!")
   }
 }

@@ -1,5 +1,6 @@
 // What a player sees of the town.
 import unicode
+import ./canoes { Load, Model }
 import ./clock
 import ./goods { Cargo, Good }
 import ./hulls { Kind }
@@ -24,6 +25,7 @@ const introduction = """
   or are joined by touching hulls. So `go` to a landing, and `meet` a canoe. Or drift on
   the current and call out a bargain, and customers will paddle over and tie up.
   Over 30 kg slows a dugout, and over 70 kg slows it more. Load up before you `meet`.
+  Save up, and the yard at dossou will sell you a faster or a bigger canoe. See `canoes`.
   """
 
 pub fn help() -> Text { "{introduction}\n\nCommands:\n{columns(protocol.usages())}" }
@@ -86,6 +88,29 @@ pub fn look(town: Town, name: Str) -> Text {
   }
 
   lines.join("\n")
+}
+
+// ## The yard
+
+fn load_text(load: Load) -> Text { "{load.pace.strokes} up to {load.max_kilos} kg" }
+
+fn model_row(model: Model, own: Model) -> List<Text> {
+  cost = model.cost_in_place_of(own)
+  [
+    model.name,
+    "{model.price}",
+    if model == own { "yours" } else if cost < 0 { "get {-cost} back" } else { "pay {cost}" },
+    "{model.baskets_per_turn} baskets",
+    model.loads.map(load => load_text(load)).join(", "),
+  ]
+}
+
+pub fn price_list(town: Town, name: Str) -> Text {
+  var rows: List<List<Text>> = [["Canoe", "Price", "For you", "Buys a turn", "Strokes a turn"]]
+  for model in Model.all { rows.push(model_row(model, town.fleet.hulls[name].model)) }
+
+  place = "{canoes.yard.name} ({lake.label(canoes.yard_square)})"
+  "The yard is at {place}. It takes your old canoe for half its price: `refit CANOE`.\n{columns(rows)}"
 }
 
 // ## Offers

@@ -1,4 +1,4 @@
-import ./helpers { town_of }
+import ./helpers { town_of, town_with_ann, trader }
 
 test "look shows the load and what's alongside" {
   expect look(town_of([("ann", "C2", 4), ("bob", "C3", 0), ("cy", "D3", 0)]), "ann") == """
@@ -21,3 +21,16 @@ test "a private offer is shown only to its partner" {
     == "ann will sell 1 fish to bob at 99 trader at C2 10 min away"
   expect not open_offers(town, "cy", none).contains("ann")
 }
+
+test "the yard's list marks the player's canoe, and says what each other one would cost" {
+  expect price_list(town_with_ann(trader(:skiff, each("G2", "P10"))), "ann") == """
+    The yard is at dossou (G1). It takes your old canoe for half its price: `refit CANOE`.
+      Canoe    Price  For you       Buys a turn  Strokes a turn
+      dugout   0      get 150 back  3 baskets    6 up to 30 kg, 4 up to 70 kg, 3 up to 100 kg
+      skiff    300    yours         3 baskets    8 up to 30 kg, 6 up to 60 kg
+      barge    500    pay 350       6 baskets    4 up to 150 kg, 3 up to 300 kg
+      pirogue  1500   pay 1350      3 baskets    8 up to 60 kg, 6 up to 120 kg, 4 up to 160 kg
+    """
+}
+
+expect help().contains(each("the yard at dossou", "\n  canoes ", "\n  refit CANOE "))
