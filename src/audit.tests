@@ -2,16 +2,17 @@
 // and its own idea of touching, and works out for itself what each turn has to report.
 import random { Rng }
 import ./appointments { Appointment }
+import ./canoes { Model }
 import ./clock
 import ./customers
 import ./fleet { Fleet, Sale }
 import ./goods { Good }
 import ./hulls { Hull }
 import ./lake
-import ./news { News, Trade }
+import ./news { News, Refit, Trade }
 import ./offers { Offer }
 import ./paddling
-import ./plain_market { Outcome, pace_of, spare_kilos, squares_apart }
+import ./plain_market { Outcome, pace_of, pace_when_full, spare_kilos, squares_apart }
 import ./routes
 import ./town { Helm, Meeting, Town }
 
@@ -40,6 +41,15 @@ pub fn random_command(town: Town, edit rng: Rng) -> Text {
     15 => "sell {lot} to {trader} at {1 + rng.below(8)}"
     16 => "tie {anyone}"
     else => one_of(edit rng, ["untie", "withdraw {good}"])
+  }
+}
+
+// For traders with cowries to spare, who keep going back to the yard.
+pub fn rich_command(town: Town, edit rng: Rng) -> Text {
+  match rng.below(8) {
+    0 => "go dossou"
+    1 => "refit {Model.all[rng.below(4)].name}"
+    else => random_command(town, edit rng)
   }
 }
 
@@ -292,18 +302,72 @@ fn follow_offers(open: [Offer], after: Town) -> List<Text> {
   misses
 }
 
+// ## Refits
+
+table price_of(model: Model) -> Int {
+  :dugout  => 0
+  :skiff   => 300
+  :barge   => 500
+  :pirogue => 1500
+}
+
+fn cost_of(model: Model, hull: Hull) -> Int { price_of(model) - price_of(hull.model) / 2 }
+
+// Follows the trader's day in this canoe: first with its present load, and then with a full one.
+fn first_kept_waiting(town: Town, name: Str, hull: Hull) -> Text? {
+  var square = hull.square, time = town.fleet.now, pace = pace_of(hull)
+  for meeting in town.meetings_of(name).filter(it => it.stage is not :proposed) {
+    next = meeting.appointment
+    if square != next.square and time + routes.turns(pace, square, next.square) > next.start {
+      return meeting.partner_of(name)
+    }
+
+    square = next.square
+    time = next.start + 6
+    pace = pace_when_full(hull)
+  }
+
+  none
+}
+
+// How the refusal of a refit has to end, if it's refused.
+pub fn refit_refusal(town: Town, name: Str, model: Model) -> Text? {
+  hull = town.fleet.hulls[name]
+  wanted = Hull { ..hull, model }
+  shortfall = cost_of(model, hull) - hull.cowries
+  if town.fleet.now == clock.dusk { return "Dawn is a moment away." }
+  if hull.model == model { return "already." }
+  if lake.label(hull.square) is not "F1" | "G2" | "H1" { return "where the yard is." }
+  if shortfall > 0 { return "by {shortfall}." }
+  if spare_kilos(wanted) < 0 { return "by {-spare_kilos(wanted)} kg." }
+  first_kept_waiting(town, name, wanted).map(partner => "meeting with {partner}.")
+}
+
+fn due_refit(town: Town, name: Str, command: Str) -> Refit? {
+  model = try Model.from_name(try command.strip_prefix("refit "))
+  if refit_refusal(town, name, model) is not none { return none }
+  Refit { trader: name, model, cost: cost_of(model, town.fleet.hulls[name]) }
+}
+
 // ## Commands and turns
 
-// Returns the missed connections that the command has to report.
+// Returns the missed connections and any refit that the command has to report.
 pub fn Auditor.audit_command(
   edit self,
   before: Town,
   after: Town,
   name: Str,
   command: Str,
-) -> List<Text> {
+) -> News {
   audit_town(after)
-  for owner, hull in before.fleet.hulls {
+  var expected = copy before.fleet.hulls, refits = List<Refit>()
+  if due_refit(before, name, command) is some(refit) {
+    expected[name].model = refit.model
+    expected[name].cowries -= refit.cost
+    refits.push(refit)
+  }
+
+  for owner, hull in expected {
     expect hull == Hull { ..after.fleet.hulls[owner], diary: hull.diary }
   }
 
@@ -323,7 +387,7 @@ pub fn Auditor.audit_command(
     }
   }
 
-  misses
+  News { misses, refits }
 }
 
 // Returns the trades and the missed connections that the turn has to report.

@@ -215,8 +215,7 @@ fn Game.act_at_random(edit self) {
   } else {
     command = audit.random_command(before, edit @rng)
     _ = @state.answer(name, command)
-    misses = @auditor.audit_command(before, @state.town, name, command)
-    @events.push((before.fleet.now, News { misses }))
+    @events.push((before.fleet.now, @auditor.audit_command(before, @state.town, name, command)))
 
     view = audit.one_of(edit @rng, ["look", "map", "offers", "canoes"])
     expect not @state.answer(name, view).starts_with("!")

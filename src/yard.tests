@@ -1,7 +1,11 @@
+import random { Rng }
 import ./appointments { Appointment }
+import ./audit
 import ./clock
 import ./helpers { at, heard_by, play, reply, say, square_of, town_with_ann, trader }
 import ./hulls { Hull }
+import ./lake
+import ./plain_market { limit_of }
 import ./town { Meeting }
 import ./views
 
@@ -147,4 +151,47 @@ test "travel between two meetings is planned for the new canoe's full load" {
   } else {
     expect town.ask_for(canoe) == "In a {canoe}, you'd be late for your meeting with cy."
   }
+}
+
+// Ann is near the yard with any canoe, load and purse, and a crowded morning that may have begun.
+fn random_morning(edit rng: Rng) -> Town {
+  model = Model.all[rng.below(4)]
+  label = audit.one_of(edit rng, ["F1", "G2", "H1", "H2"])
+  canoe = trader(model, label, rng.below(limit_of(model) / 10 + 1), rng.below(2500))
+  var town = town_with_ann(canoe)
+  for guest in audit.traders[1..] {
+    square = if rng.below(4) == 0 { canoe.square } else { rng.below(lake.square_count) }
+    if not lake.is_water(square) { continue }
+
+    town.fleet.launch(guest, Hull { kind: :trader, square })
+    var start = rng.below(2) * rng.below(40)
+    while not town.fleet.can_meet("ann", guest, Appointment { square, start }) { start += 1 }
+    town.propose(guest, lake.label(square), clock.label(start))
+    if rng.below(4) > 0 { say(edit town, ["{guest}: accept ann"]) }
+  }
+
+  _ = play(edit town, rng.below(2))
+  town
+}
+
+test "a refit is refused just when the audit says, and for the first reason" {
+  set_time_limit(120s)
+  var rng = random.new(1), made = 0, too_slow = 0
+  for _ in 0..3000 {
+    var town = random_morning(edit rng)
+    model = Model.all[rng.below(4)]
+    refusal = audit.refit_refusal(town, "ann", model)
+    answer = town.ask_for(model.name)
+    if refusal is some(ending) {
+      expect answer.ends_with(ending)
+      if answer.contains("late") { too_slow += 1 }
+    } else {
+      expect answer.starts_with("You take")
+      made += 1
+    }
+
+    audit.audit_town(town)
+  }
+
+  expect made > 300 and too_slow > 100
 }
