@@ -1,10 +1,12 @@
 // These tests run the real main on a simulated network, disk and clock.
 import random
 import tasks
+import server/rules
 import server/scenarios {
-  checkpoint, close, power_loss, send_sigterm, set_disk_fault, start, wait, write_bytes,
-  write_bytes_until,
+  checkpoint, close, power_loss, run_command, send_sigterm, set_disk_fault, start, wait,
+  write_bytes, write_bytes_until,
 }
+import ./state { join_with_savings }
 
 with scenarios
 
@@ -264,6 +266,70 @@ test "whatever fails, a meeting that was confirmed is booked, and never for just
 
     booked = keys.count(key => write_bytes(key, "{key}\n", 10s).bytes().contains("You'll meet"))
     expect booked == 2 or (booked == 0 and not heard.contains("You'll meet"))
+  })
+}
+
+fn save_rich_ann() {
+  with saved_state.Store = database.open_in("data") {
+    database.upkeep().run(() => {
+      database.change(rules.no_caller(), (state, _) => join_with_savings(edit state, "ann", 2000))
+    })
+  }
+}
+
+// Earning a barge would take a day, so another program first gives ann her savings.
+fn with_savings(scenario: fn()) {
+  scenarios.run(
+    main,
+    autostart: false,
+    settings: ["--listen", "127.0.0.1:8090"],
+    other_programs: _ => {
+      save_rich_ann() catch _ { return 1 }
+      0
+    },
+    () => {
+      expect run_command("", program: "bank").exit_code == 0
+      start([])
+      scenario()
+    },
+  )
+}
+
+test "a barge and its load are kept after a power failure" {
+  with_savings(() => {
+    _ = send("ann", "resume ann key\nrefit barge\nbuy 20 fish from acadja\ngo acadja")
+    wait(30s)
+    power_loss()
+    start([])
+    expect send("later", "resume ann key")
+      .contains("1320 cowries, and carry 20 fish (200 of 300 kg, heavy).\nYour canoe is a barge")
+  })
+}
+
+test "whatever fails, a refit is paid for and reported, or isn't made" {
+  with_savings(() => {
+    _ = send("ann", "resume ann key")
+    heard = simulate(() => send("ann", "refit barge"))
+
+    seen = write_bytes("later", "resume ann key\nreport\n", 10s).bytes().utf8_lossy()
+    was_made = seen.contains("have 1500 cowries")
+      and seen.contains("is a barge")
+      and seen.contains("ann took a barge, and paid 500.")
+    was_not = seen.contains("have 2000 cowries")
+      and seen.contains("is a dugout")
+      and not seen.contains("Refits")
+    expect was_made or (was_not and not heard.contains("You take"))
+  })
+}
+
+test "when two of a trader's connections ask for a skiff at once, she pays for one" {
+  with_savings(() => {
+    links = ["ann", "ann-2"]
+    for link in links { _ = send(link, "resume ann key") }
+    replies = simulate(only: [], () => tasks.map(links, link => send(link, "refit skiff")))
+    expect replies.count(reply => reply.contains("You take a skiff")) == 1
+    expect replies.count(reply => reply.contains("! You have a skiff already.")) == 1
+    expect send("ann", "look").contains("You have 1700 cowries")
   })
 }
 

@@ -115,6 +115,24 @@ fn State.answer(edit self, name: Str, line: Str) -> Text {
   reply
 }
 
+test "a barge and its load stay their trader's through dusk and absence" {
+  var state = State {}
+  join_with_savings(edit state, "ann", 2000)
+  for line in ["refit barge", "buy 20 fish from acadja", "go acadja"] {
+    _ = state.answer("ann", line)
+  }
+
+  for _ in 0..145 { state.play_turn(Set.of(state.town.traders())) }
+
+  kept = "1320 cowries, and carry 20 fish (200 of 300 kg, heavy).\nYour canoe is a barge"
+  expect state.town.day == 2 and state.answer("ann", "look").contains(kept)
+
+  state.play_without_anyone(12)
+  expect not state.town.is_trader("ann")
+  state.resume("ann")
+  expect state.answer("ann", "look").contains(kept)
+}
+
 // All that cy is sent while prying, after ann has typed `secrets`.
 fn seen_by_outsider(secrets: [Text]) -> List<Text> {
   var state = State {}, seen = List<Text>()
@@ -175,6 +193,13 @@ fn expected_lines(events: [(Int, News)]) -> List<Text> {
     )
   }
 
+  for (now, news) in events {
+    for refit in news.refits {
+      payment = if refit.cost > 0 { "paid {refit.cost}" } else { "got {-refit.cost} back" }
+      lines.push("  {clock.label(now)} {refit.trader} took a {refit.model.name}, and {payment}.")
+    }
+  }
+
   lines.sorted()
 }
 
@@ -194,6 +219,7 @@ fn State.reported_lines(self) -> List<Text> {
 // `turns_away` has the players who aren't connected.
 data Game {
   rng: Rng,
+  is_rich: Bool,
   state: State = State {},
   auditor: Auditor = Auditor {},
   turns_away: Map<Text, Int> = Map(),
@@ -213,7 +239,12 @@ fn Game.act_at_random(edit self) {
   } else if @rng.below(20) == 0 {
     @turns_away[name] = 0
   } else {
-    command = audit.random_command(before, edit @rng)
+    command = if @is_rich {
+      audit.rich_command(before, edit @rng)
+    } else {
+      audit.random_command(before, edit @rng)
+    }
+
     _ = @state.answer(name, command)
     @events.push((before.fleet.now, @auditor.audit_command(before, @state.town, name, command)))
 
@@ -237,10 +268,17 @@ fn Game.play_turn(edit self) {
 
 test "while traders come and go at random, each report has every trade and missed connection" {
   set_time_limit(120s)
-  var sales = 0
-  for seed in 0..20 {
-    var game = Game { rng: random.new(seed) }
-    for name in traders { game.state.join(name, "key") }
+  var sales = 0, refits = 0
+  for seed in 0..30 {
+    var game = Game { rng: random.new(seed), is_rich: seed >= 20 }
+    for name in traders {
+      if game.is_rich {
+        join_with_savings(edit game.state, name, 5000)
+      } else {
+        game.state.join(name, "key")
+      }
+    }
+
     for _ in 0..290 {
       for _ in 0..game.rng.below(8) { game.act_at_random() }
       game.play_turn()
@@ -248,10 +286,11 @@ test "while traders come and go at random, each report has every trade and misse
 
       lines = game.state.reported_lines()
       expect lines == expected_lines(replace(edit game.events, []))
-      sales += lines.count(line => line.contains(" sold "))
+      if not game.is_rich { sales += lines.count(line => line.contains(" sold ")) }
+      refits += lines.count(line => line.contains(" took a "))
     }
   }
 
   // New traders have nothing to sell, so a day may pass without a trade.
-  expect sales > 100
+  expect sales > 100 and refits > 50
 }
