@@ -48,7 +48,8 @@ None.
   meetings. The yard can always pay, and dossou's own cowries are untouched.
 - A refused refit changes nothing, and gives the first reason that applies: there's no such canoe, it's
   the one I have, my own canoe isn't touching dossou, I'm short of cowries, my cargo wouldn't fit, or I'd
-  be late for an agreed meeting.
+  be late for an agreed meeting. In the turn after dusk, any reason but the first gives way to the
+  market's being closed.
 
 **Trading**
 - Offers trade at the end of a turn, at the seller's price. An offer to buy takes up to 3 baskets a
