@@ -1,7 +1,12 @@
 # Notes
 
 ## Open questions
-None.
+- Should a tow take a canoe faster than it could paddle? The towing ticket has a towed canoe end every
+  turn on the square of the one in front, who is never slowed. For a slower canoe, or one that starts a
+  square behind, that can break rule 8, which the ticket doesn't name. So rule 8 stands, and such a canoe
+  falls behind and may lose its rope. For a skiff to tow a laden barge, rule 8 needs an exception.
+- Should a tow take a trader away from a meeting? The ticket lets a towed trader leave only by `go` or
+  `untie`, and doesn't name rule 4. So rule 4 stands, and they also leave when a meeting needs them.
 
 ## Rules that must always hold
 1. Goods pass only along an unbroken chain of touching boats or landings.
@@ -13,7 +18,7 @@ None.
    nor loses a basket or a cowrie.
 6. The day's report has every trade and every missed connection.
 7. Nobody else can use my canoe, and what I'm told has happened survives a crash.
-8. No canoe moves farther in a turn than it could paddle with its load, even to keep a meeting.
+8. No canoe moves farther in a turn than it could paddle with its load, even to keep a meeting or in tow.
 9. When I call out to buy from anyone, I never pay one seller for a basket while a cheaper one, whose
    offer is open to me, could hand me that basket.
 10. No more than four connections can act for a trader, and only someone with my key can displace one of
@@ -22,6 +27,8 @@ None.
     one's.
 12. No refit overloads a canoe, loses a basket, makes anyone late, or leaves a proposal that can't be
     kept.
+13. I'm towed only by a rope that I tied myself.
+14. Nobody slows me or changes my route by tying up to me.
 
 ## Other rules that a player would notice
 **Loads and paddling**
@@ -42,6 +49,16 @@ None.
 - Entering a square takes 2 strokes, or 1 with the current, or 3 against it or into hyacinth.
 - A resting canoe in the current drifts a square a turn. A raft drifts as the canoe that's tied to
   nobody does, so tying up never drags the other canoe. A rope slips once its canoes stop touching.
+
+**Towing**
+- A trader who paddles, by `go` or by setting off for a meeting, tows each trader who is tied to them, and
+  so on down the line. A customer neither tows nor is towed, so a line ends at one.
+- A towed canoe ends the turn on the square of the canoe that it's tied to. If its own strokes couldn't
+  take it there, it gets as near as they could, and its rope holds only if the two still touch. Of two
+  squares that are as near, it takes the one to the north, or else to the west.
+- A towed trader sets off for their own meeting on the turn when the tow would make them late, and takes
+  along those who are tied to them. A canoe at a meeting that has begun neither tows nor is towed.
+- Being towed isn't paddling, so a towed trader's call still draws customers.
 
 **The yard**
 - A refit takes effect at once, and keeps the trader's square, cargo, course, ropes, offers and agreed
