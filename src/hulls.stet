@@ -97,7 +97,15 @@ pub fn Hull.book(edit self, now: Turn, wanted: Appointment) {
   @diary.insert(position, wanted)
 }
 
-// Moves to `wish`, unless that would make the canoe late. Then it heads for its appointment.
+// This is `wish`, unless that would make the canoe late. Then it heads for its appointment.
+pub fn Hull.square_after_turn(self, now: Turn, wish: Square) -> Square {
+  require now < clock.dusk
+
+  next = @diary.first() else return wish
+  if next.is_reachable(wish, now + 1, @pace()) { return wish }
+  routes.toward(@pace(), @square, next.square)
+}
+
 pub fn Hull.take_turn(edit self, now: Turn, wish: Square) {
   require now < clock.dusk, @is_on_time(now)
   proved require @can_move_to(wish)
@@ -107,17 +115,6 @@ pub fn Hull.take_turn(edit self, now: Turn, wish: Square) {
   claim self == Hull { ..old self, square: @square, diary: @diary }
   claim every booked in old @diary { @diary.has(booked) or booked.end() == now + 1 }
 
-  if @diary.is_empty() {
-    @square = wish
-    return
-  }
-
-  next = @diary[0]
-  @square = if next.is_reachable(wish, now + 1, @pace()) {
-    wish
-  } else {
-    routes.toward(@pace(), @square, next.square)
-  }
-
-  if next.end() == now + 1 { _ = @diary.remove(0) }
+  @square = @square_after_turn(now, wish)
+  if @diary.first() is some(next) and next.end() == now + 1 { _ = @diary.remove(0) }
 }
