@@ -151,11 +151,42 @@ fn drifted(town: Town, name: Str) -> Int {
   }
 }
 
+// Where a trader who paddles or is towed ends this turn.
+fn destination(town: Town, name: Str) -> Int? {
+  hull = town.fleet.hulls[name]
+  if hull.kind is not :trader or hull.diary.any(booked => booked.start <= town.fleet.now) {
+    return none
+  }
+
+  helm = summons(town, name).map(next => Helm.paddling(next.square)) else town.helms.get(name)
+  if helm is some(:paddling(goal)) { return routes.toward(pace_of(hull), hull.square, goal) }
+  towed_to(town, name)
+}
+
+// Where a tow takes a hull: as near to the canoe in front as its own strokes could.
+pub fn towed_to(town: Town, name: Str) -> Int? {
+  hull = town.fleet.hulls[name]
+  :tied(front) = try town.helms.get(name) else return none
+  if hull.kind is not :trader { return none }
+
+  goal = try destination(town, front)
+  for gap in 0..198 {
+    for square in 0..198 {
+      if squares_apart(square, goal) == gap
+          and routes.turns(pace_of(hull), hull.square, square) <= 1 {
+        return square
+      }
+    }
+  }
+
+  panic("a canoe can stay where it is")
+}
+
 // The appointment that a hull would be late for, or would leave, if it followed its helm this turn.
 fn pressing_appointment(town: Town, name: Str) -> Appointment? {
   hull = town.fleet.hulls[name]
   next = try hull.diary.first()
-  wish = paddling.next_square(town, name)
+  wish = towed_to(town, name) else paddling.next_square(town, name)
   arrival = town.fleet.now + 1 + routes.turns(pace_of(hull), wish, next.square)
   if wish != next.square and arrival > next.start { next } else { none }
 }
@@ -170,7 +201,7 @@ fn audit_move(before: Town, name: Str, square: Int) {
   } else if before.helms.get(name) is some(:paddling(goal)) {
     expect is_step_toward(hull, square, goal)
   } else {
-    expect square == drifted(before, name)
+    expect square == (towed_to(before, name) else drifted(before, name))
   }
 }
 

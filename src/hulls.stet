@@ -69,6 +69,10 @@ pub fn Hull.is_on_time(self, now: Turn) -> Bool {
     }
 }
 
+pub fn Hull.is_at_meeting(self, now: Turn) -> Bool {
+  @diary.first() is some(next) and next.start <= now
+}
+
 pub fn Hull.first_out_of_reach(self, now: Turn) -> Appointment {
   require not @is_on_time(now)
 

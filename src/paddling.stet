@@ -1,4 +1,4 @@
-// Steers each canoe, or leaves it to the current.
+// Steers each canoe, tows it, or leaves it to the current.
 import ./hulls { Hull }
 import ./lake { Square }
 import ./news { News }
@@ -30,7 +30,7 @@ pub fn set_course(edit town: Town, name: Str, place: Str) -> Square {
   goal
 }
 
-// Where a hull would be after this turn, if left to its helm.
+// Where a hull would be after this turn, if left to its helm and not towed.
 pub fn next_square(town: Town, name: Str) -> Square {
   require town.fleet.hulls.has(name)
   claim town.fleet.hulls[name].can_move_to(result)
@@ -49,10 +49,35 @@ pub fn next_square(town: Town, name: Str) -> Square {
   }
 }
 
-// Moves every canoe, and the clock, on by one turn.
-pub fn advance(edit town: Town, edit news: News) {
+// Where each hull would be after this turn, tows included, unless its own appointment overrules it.
+fn plan_turn(town: Town) -> Map<Text, Square> {
   var wishes = Map<Text, Square>()
   for name, _ in town.fleet.hulls { wishes[name] = next_square(town, name) }
+
+  var under_way = Map<Text, Square>()  // Where each trader who paddles or is towed ends the turn.
+  for name in rafts.traders_from_the_front(town) {
+    hull = town.fleet.hulls[name]
+    if hull.is_at_meeting(town.fleet.now) { continue }
+
+    helm = town.helms.get(name)
+    tow = if helm is some(:tied(front)) { copy under_way.get(front) } else { none }
+
+    // Even in tow, a canoe goes no farther than it could paddle.
+    if tow is some(goal) {
+      wishes[name] = routes.nearest_in_reach(hull.pace(), hull.square, goal)
+    }
+
+    square = hull.square_after_turn(town.fleet.now, wishes[name])
+    sets_off = square != wishes[name]
+    if helm is some(:paddling(_)) or tow is not none or sets_off { under_way[name] = square }
+  }
+
+  wishes
+}
+
+// Moves every canoe, and the clock, on by one turn.
+pub fn advance(edit town: Town, edit news: News) {
+  wishes = plan_turn(town)
   before = town.fleet
   town.fleet.advance(wishes)
   rafts.slip_stretched_ropes(edit town, edit news)

@@ -1,4 +1,7 @@
-import ./helpers { at, heard_by, play, square_of, town_of }
+import ./appointments { Appointment }
+import ./helpers { at, heard_by, play, reply, say, square_of, town_of, trader }
+import ./town { Meeting }
+import ./views
 
 test "a canoe paddles to the nearest side of a landing, and stays there" {
   var town = town_of([("ann", "I2", 0)])
@@ -34,4 +37,141 @@ test "a canoe stays where it is overnight" {
   var town = town_of([("ann", "I2", 0)])
   _ = play(edit town, 145)
   expect (town.day, town.fleet.now) == (2, 0) and square_of(town, "ann") == "I2"
+}
+
+// ## Towing
+
+fn dugout(label: Str, fish: Int = 0) -> Hull { trader(:dugout, label, fish, 60) }
+
+// It's 07:00. The last in a line is launched first, so that the fleet's order is no help to a tow.
+fn at_seven(ann: Hull = dugout("G2"), bob: Hull = dugout("G2"), cy: Hull = dugout("G2")) -> Town {
+  var town = town_of([])
+  _ = play(edit town, 12)
+  town.fleet.launch("cy", cy)
+  town.fleet.launch("bob", bob)
+  town.fleet.launch("ann", ann)
+  town
+}
+
+// Where ann, bob and cy are.
+fn squares(town: Town) -> Text {
+  ["ann", "bob", "cy"].map(name => square_of(town, name)).join(" ")
+}
+
+// Plays turns that each leave these traders on one square, and in which no rope slips.
+fn travel_together(edit town: Town, names: [Text], turns: Int) {
+  for _ in 0..turns {
+    news = play(edit town, 1)
+    for name in names {
+      expect square_of(town, name) == square_of(town, names[0])
+      expect not heard_by(news, name).any(text => text.contains("no longer tied"))
+    }
+  }
+}
+
+test "a trader who is tied to one who paddles comes along, and nobody else does" {
+  var town = at_seven()
+  say(edit town, ["bob: tie ann"])
+  expect reply(edit town, "ann", "go p10") == "You paddle for P10, 20 minutes away."
+  travel_together(edit town, ["ann", "bob"], 4)
+  expect views.look(town, "bob").starts_with("Day 1, 07:20. You're at P10, tied to ann.")
+  expect squares(town) == "P10 P10 G2"
+}
+
+test "a tow goes on down the line" {
+  var town = at_seven()
+  say(edit town, ["bob: tie ann", "cy: tie bob", "ann: go p10"])
+  travel_together(edit town, ["ann", "bob", "cy"], 4)
+  expect squares(town) == "P10 P10 P10" and rafts.mates(town, "ann") == ["cy", "bob"]
+}
+
+test "a rope tows in one direction" {
+  var town = at_seven()
+  say(edit town, ["bob: tie ann", "cy: tie bob", "bob: go p10"])
+  travel_together(edit town, ["bob", "cy"], 4)
+  expect squares(town) == "G2 P10 P10"
+}
+
+test "a tow that starts alongside is on the same square from the first turn" {
+  var town = at_seven(ann: trader(:barge, "G2", 20), bob: trader(:skiff, "H2"))
+  say(edit town, ["bob: tie ann", "ann: go p10"])
+  travel_together(edit town, ["ann", "bob"], 7)
+  expect square_of(town, "ann") != "P10"
+  travel_together(edit town, ["ann", "bob"], 1)
+  expect squares(town) == "P10 P10 G2"
+}
+
+test "either end can drop a tow" {
+  var town = at_seven()
+  say(edit town, ["bob: tie ann", "ann: go p10", "{each("ann", "bob")}: untie"])
+  _ = play(edit town, 4)
+  expect squares(town) == "P10 G2 G2"
+}
+
+test "a towed trader can paddle off" {
+  var town = at_seven()
+  say(edit town, ["bob: tie ann", "ann: go p10"])
+  travel_together(edit town, ["ann", "bob"], 1)
+  say(edit town, ["bob: go g2"])
+  _ = play(edit town, 3)
+  expect squares(town) == "P10 G2 G2"
+}
+
+test "a trader who sets off for a meeting tows too" {
+  var town = at_seven(cy: dugout("P10"))
+  town.arrange("ann", "cy", "P10", 24)
+  say(edit town, ["bob: tie ann"])
+  travel_together(edit town, ["ann", "bob"], 8)
+  expect square_of(town, "ann") == "G2"
+  travel_together(edit town, ["ann", "bob"], 4)
+  expect views.look(town, "bob").starts_with("Day 1, 08:00. You're at P10, tied to ann.")
+}
+
+fn Town.arrange(edit self, host: Str, guest: Str, label: Str, start: Int) {
+  @meetings.push(Meeting { host, guest, appointment: Appointment { square: at(label), start } })
+  say(edit self, ["{guest}: accept {host}"])
+}
+
+test "traders in a tow trade on the way" {
+  var town = at_seven(bob: dugout("G2", 3))
+  say(edit town, ["bob: tie ann", "bob: sell 3 fish to ann at 5"])
+  say(edit town, ["ann: buy 3 fish from bob at 5", "ann: go p10"])
+  expect heard_by(play(edit town, 1), "ann").has("You buy 3 fish from bob for 15 cowries.")
+  expect square_of(town, "ann") != "G2"
+  travel_together(edit town, ["ann", "bob"], 3)
+  expect squares(town) == "P10 P10 G2"
+}
+
+test "a customer isn't towed, and nor is a trader who is tied to one" {
+  var town = at_seven(), news = News {}
+  town.fleet.launch("zoe", Hull { kind: :customer, square: at("G2") })
+  rafts.make_fast(edit town, edit news, "zoe", "ann")
+  say(edit town, ["bob: tie zoe", "ann: go p10"])
+  expect heard_by(play(edit town, 1), "ann").has("zoe is no longer tied to you.")
+  expect square_of(town, "zoe") == "G2" and square_of(town, "bob") == "G2"
+}
+
+test "a customer tows nobody" {
+  var town = at_seven()
+  town.fleet.launch("zoe", Hull { kind: :customer, square: at("G2") })
+  say(edit town, ["bob: tie zoe"])
+  _ = set_course(edit town, "zoe", "p10")
+  expect heard_by(play(edit town, 1), "bob").has("You're no longer tied to zoe.")
+  expect square_of(town, "bob") == "G2"
+}
+
+test "a tow that's too slow to keep up is left behind, along with its own tow" {
+  var town = at_seven(bob: dugout("G2", 10))
+  say(edit town, ["bob: tie ann", "cy: tie bob", "ann: go m2"])
+  expect heard_by(play(edit town, 1), "bob").has("You're no longer tied to ann.")
+  expect squares(town) == "J2 H2 H2" and rafts.mates(town, "bob") == ["cy"]
+}
+
+test "a tow that falls one square behind keeps its rope" {
+  var town = at_seven(ann: dugout("J2"), bob: dugout("K2"))
+  say(edit town, ["bob: tie ann", "ann: go d2"])
+  _ = play(edit town, 1)
+  expect squares(town) == "G2 H2 G2"
+  _ = play(edit town, 1)
+  expect squares(town) == "D2 E2 G2" and rafts.mates(town, "ann") == ["bob"]
 }

@@ -1,5 +1,5 @@
 // Each canoe has one rope, which it can tie to another. The ropes never make a loop, so a raft has
-// one canoe that's tied to nobody, and the rest drift as that one does.
+// one canoe that's tied to nobody, and the rest drift as that one does unless they're in tow.
 import ./news { News }
 import ./refusal { Refusal }
 import ./town { Town }
@@ -10,6 +10,23 @@ pub fn leader(town: Town, name: Str) -> Text {
   while town.helms.get(link) is some(:tied(next)) { link = next }
 
   link
+}
+
+// Every trader, each one after any trader that they're tied to.
+pub fn traders_from_the_front(town: Town) -> List<Text> {
+  var traders = town.traders()
+  traders.sort_by_int(name => ropes_from_leader(town, name))
+  traders
+}
+
+fn ropes_from_leader(town: Town, name: Str) -> Int {
+  var link: Text = name, ropes = 0
+  while town.helms.get(link) is some(:tied(next)) {
+    link = next
+    ropes += 1
+  }
+
+  ropes
 }
 
 pub fn mates(town: Town, name: Str) -> List<Text> {

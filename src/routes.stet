@@ -124,3 +124,9 @@ pub fn toward(pace: Pace, from: Square, to: Square) -> Square {
       .first_where(next => next == to or (turns_left > 0 and turns(pace, next, to) == turns_left))
     else panic("all of the water is connected")
 }
+
+// The square that one turn can reach that's nearest to `to`, and of those the first on the map.
+pub fn nearest_in_reach(pace: Pace, from: Square, to: Square) -> Square {
+  within_strokes(from, pace.strokes).min_by(next => (lake.distance(next, to), next))
+    else panic("a canoe can stay where it is")
+}
