@@ -210,6 +210,16 @@ fn is_step_toward(hull: Hull, square: Int, goal: Int) -> Bool {
   routes.turns(pace, square, goal) == max(routes.turns(pace, hull.square, goal) - 1, 0)
 }
 
+// A canoe moves just as it would if nobody were tied to it.
+fn audit_independence(before: Town, name: Str, square: Int) {
+  if not before.helms.any((_, helm) => helm == :tied(name)) { return }
+
+  var alone = copy before, unheard = News {}
+  alone.helms.retain((_, helm) => helm != :tied(name))
+  paddling.advance(edit alone, edit unheard)
+  expect alone.fleet.hulls[name].square == square
+}
+
 // The appointment that a canoe has to drop its own course for this turn.
 pub fn summons(town: Town, name: Str) -> Appointment? {
   next = try pressing_appointment(town, name)
@@ -437,6 +447,7 @@ pub fn Auditor.audit_turn(edit self, before: Town, after: Town) -> News {
     expect hull == outcome.hulls[name]
     earlier = before.fleet.hulls.get(name) else continue
     audit_move(before, name, hull.square)
+    audit_independence(before, name, hull.square)
     if hull.kind is :trader { audit_helm(before, after, name) }
     audit_holdings(name, earlier, hull, outcome.trades)
   }

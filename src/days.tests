@@ -1,13 +1,33 @@
 // Plays whole days with traders who act at random, and audits each turn from the outside.
 import random { Rng }
 import ./actions
+import ./appointments { Appointment }
 import ./audit { Auditor, one_of, random_command, rich_command, traders }
 import ./canoes { Model }
-import ./helpers { heard_by, town_of, trader }
+import ./helpers { heard_by, say, town_of, trader }
+import ./lake
 import ./protocol
+import ./town { Meeting }
 
-// `meeting_turns` counts the turns on which a meeting was in progress.
-data Tally { trades: Int = 0, meeting_turns: Int = 0, refits: Int = 0 }
+data Tally {
+  trades: Int = 0,
+  meeting_turns: Int = 0,  // Those on which a meeting was in progress.
+  refits: Int = 0,
+  tows_kept_up: Int = 0,
+  tows_lagging: Int = 0,
+  tows_left_for_meetings: Int = 0,
+}
+
+fn Tally.count_tow(edit self, before: Town, after: Town, name: Str) {
+  square = audit.towed_to(before, name) else return
+  if audit.summons(before, name) is not none {
+    @tows_left_for_meetings += 1
+  } else if before.helms[name] is :tied(front) and after.fleet.hulls[front].square == square {
+    @tows_kept_up += 1
+  } else {
+    @tows_lagging += 1
+  }
+}
 
 fn play_at_random(
   take town: Town,
@@ -36,6 +56,7 @@ fn play_at_random(
     for name in traders {
       call = audit.summons(before, name).map(next => "You set off for your meeting {next.label()}.")
       expect heard_by(news, name).first_where(text => text.starts_with("You set off")) == call
+      if town.day == before.day { tally.count_tow(before, town, name) }
     }
 
     tally.trades += news.trades.size
@@ -71,4 +92,51 @@ test "the rules hold through two days in which rich traders keep changing canoes
     tally = play_at_random(town, seed, 290, rich_command)
     expect tally.trades > 0 and tally.meeting_turns > 0 and tally.refits > 0
   }
+}
+
+// A raft of all sorts of canoes and loads, whose traders have meetings soon and courses to follow.
+fn random_raft(edit rng: Rng) -> Town {
+  water = List.filled_by(lake.square_count, i => lake.Square(i)).filter(it => lake.is_water(it))
+  center = water[rng.below(water.size)]
+  berths = lake.water_beside(center) + [center, center, center]
+  var town = town_of([])
+  for name in traders {
+    model = Model.all[rng.below(4)]
+    fish = rng.below(model.full_load().max_kilos / 10 + 1)
+    town.fleet.launch(name, trader(model, lake.label(berths[rng.below(berths.size)]), fish))
+  }
+
+  for _ in 0..4 {
+    (host, guest) = (one_of(edit rng, traders), one_of(edit rng, traders))
+    appointment = Appointment { square: water[rng.below(water.size)], start: 1 + rng.below(9) }
+    if lake.terrain(appointment.square) is :still
+        and town.fleet.can_meet(host, guest, appointment)
+        and not town.meetings.any(meeting => meeting.is_between(host, guest)) {
+      town.meetings.push(Meeting { host, guest, appointment })
+      say(edit town, ["{guest}: accept {host}"])
+    }
+  }
+
+  for name in traders {
+    say(edit town, ["{name}: go {lake.label(water[rng.below(water.size)])}"])
+    for _ in 0..2 {
+      say(edit town, ["{name}: tie {one_of(edit rng, traders)}"]) catch _ {}
+    }
+  }
+
+  town
+}
+
+test "the rules hold through an hour in tow, whatever the canoes, the ropes and the meetings" {
+  set_time_limit(120s)
+  var kept_up = 0, lagging = 0, left_for_meetings = 0
+  for seed in 0..1000 {
+    var rng = random.new(seed)
+    tally = play_at_random(random_raft(edit rng), seed, 12, random_command)
+    kept_up += tally.tows_kept_up
+    lagging += tally.tows_lagging
+    left_for_meetings += tally.tows_left_for_meetings
+  }
+
+  expect kept_up > 1000 and lagging > 500 and left_for_meetings > 100
 }

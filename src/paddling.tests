@@ -175,3 +175,41 @@ test "a tow that falls one square behind keeps its rope" {
   _ = play(edit town, 1)
   expect squares(town) == "D2 E2 G2" and rafts.mates(town, "ann") == ["bob"]
 }
+
+test "a towed trader leaves in time for their own meeting, and takes their own tow along" {
+  var town = at_seven()
+  town.fleet.launch("di", dugout("C2"))
+  town.arrange("bob", "di", "C2", 16)
+  say(edit town, ["bob: tie ann", "cy: tie bob", "ann: go p10"])
+  travel_together(edit town, ["ann", "bob", "cy"], 1)
+  expect heard_by(play(edit town, 1), "bob").has("You set off for your meeting at C2 at 07:20.")
+  travel_together(edit town, ["bob", "cy"], 2)
+  expect squares(town) == "P10 C2 C2" and rafts.mates(town, "bob") == ["cy"]
+}
+
+test "a tow that's going to the trader's own meeting takes them all the way" {
+  var town = at_seven()
+  town.arrange("ann", "bob", "P10", 24)
+  say(edit town, ["bob: tie ann"])
+  travel_together(edit town, ["ann", "bob"], 12)
+  expect views.look(town, "bob").starts_with("Day 1, 08:00. You're at P10, tied to ann.")
+}
+
+test "nobody is towed out of a meeting, and nor is the line behind them" {
+  var town = at_seven(cy: dugout("F2"))
+  town.fleet.launch("di", dugout("G2"))
+  town.arrange("bob", "di", "G2", 13)
+  say(edit town, ["bob: tie ann", "cy: tie bob"])
+  _ = play(edit town, 1)
+  say(edit town, ["ann: go p10"])
+  expect heard_by(play(edit town, 4), "bob").has("You're no longer tied to ann.")
+  expect squares(town) == "P10 G2 F2" and rafts.mates(town, "bob") == ["cy"]
+}
+
+test "a tow carries on after the night" {
+  var town = at_seven()
+  _ = play(edit town, 130)
+  say(edit town, ["bob: tie ann", "ann: go p10"])
+  travel_together(edit town, ["ann", "bob"], 5)
+  expect town.day == 2 and squares(town) == "P10 P10 G2"
+}
