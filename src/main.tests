@@ -269,6 +269,48 @@ test "whatever fails, a meeting that was confirmed is booked, and never for just
   })
 }
 
+// Keeps ann looking until the lake's clock shows this time.
+fn wait_for(time: Str) {
+  while not send("ann", "look").contains("Day 1, {time}.") { wait(1s) }
+}
+
+test "a tow carries on after a power failure" {
+  with_server(() => {
+    keys = [join("ann"), join("bob")]
+    for name in ["ann", "bob"] { _ = send(name, "go g2") }
+    wait_for("07:00")
+    _ = send("bob", "tie ann")
+    _ = send("ann", "go p10")
+    wait_for("07:10")
+    power_loss()
+    start([])
+
+    front = send("ann-2", keys[0])
+    square = front.cut_text("07:10. You're at ").1?.cut(',').0 else panic("it's not 07:10")
+    expect square != "G2"
+    expect send("bob-2", keys[1]).contains("07:10. You're at {square}, tied to ann.")
+    wait(10s)
+    expect send("ann-2", "look").contains("07:20. You're at P10, resting.")
+    expect send("bob-2", "look").contains("07:20. You're at P10, tied to ann.")
+  })
+}
+
+test "when two traders tie up to each other at once, one rope is tied, and it tows its owner" {
+  with_server(() => {
+    names: List<Text> = ["ann", "bob"]
+    for name in names { _ = join(name) }
+    replies =
+      simulate(only: [], () => tasks.map_index(2, i => send(names[i], "tie {names[1 - i]}")))
+    towed = replies.find_where(reply => reply.contains("You tie up")) else panic("nobody did")
+    front = names[1 - towed]
+    expect replies[1 - towed].contains("! You're in one raft")
+
+    _ = send(front, "go c2")
+    wait(10s)
+    expect send(names[towed], "look").contains("You're at C2, tied to {front}.")
+  })
+}
+
 fn save_rich_ann() {
   with saved_state.Store = database.open_in("data") {
     database.upkeep().run(() => {
