@@ -35,7 +35,7 @@ table Verb | usage: Str                          | purpose: Str {
   meet     | "meet NAME [after HH:MM]"           | "propose a place that you can both reach"
   accept   | "accept NAME"                       | "agree to a proposed meeting"
   cancel   | "cancel NAME"                       | "turn down a proposal, or call off a meeting"
-  tie      | "tie NAME"                          | "tie up to a canoe, and drift as it does"
+  tie      | "tie NAME"                          | "tie up to a canoe, to drift with it or be towed"
   untie    | "untie"                             | "let go of all ropes"
   canoes   | "canoes"                            | "what the yard has, and what you'd pay"
   refit    | "refit CANOE"                       | "at the yard, change your canoe for another"

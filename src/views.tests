@@ -34,3 +34,8 @@ test "the yard's list marks the player's canoe, and says what each other one wou
 }
 
 expect help().contains(each("the yard at dossou", "\n  canoes ", "\n  refit CANOE "))
+
+expect help().lines().any(line => {
+  line.starts_with("  tie NAME ")
+    and line.ends_with(" tie up to a canoe, to drift with it or be towed")
+})
