@@ -26,6 +26,13 @@ pub fn perform(edit town: Town, edit news: News, name: Str, action: Action) -> T
     other == name or town.course_of(other) == (old town).course_of(other)
   }
 
+  // The only rope that a command can tie is the trader's own, to the canoe that they named.
+  claim every owner: Text {
+    if town.rope_of(owner) is some(other) and (old town).rope_of(owner) != other {
+      owner == name and action == :tie(other)
+    }
+  }
+
   // No command moves the clock or a hull, or changes any cargo. Only a refit that goes through
   // changes a canoe or its cowries, and then just the trader's own.
   claim town.fleet.now == (old town).fleet.now and town.day == (old town).day

@@ -142,6 +142,11 @@ pub fn Fleet.advance(edit self, wishes: Map<Text, Square>) {
   // No canoe goes farther than it could paddle with its load, even to keep an appointment.
   claim every name, hull in old @hulls { hull.can_move_to(@hulls[name].square) }
 
+  // Where a hull goes depends only on itself and its own wish.
+  claim every name, hull in old @hulls {
+    @hulls[name].square == hull.square_after_turn(old @now, wishes[name])
+  }
+
   // An appointment leaves a diary only when it's over.
   claim every name, hull in old @hulls {
     every booked in hull.diary { @hulls[name].diary.has(booked) or booked.end() == @now }

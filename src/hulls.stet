@@ -115,6 +115,7 @@ pub fn Hull.take_turn(edit self, now: Turn, wish: Square) {
   proved require @can_move_to(wish)
   claim (old self).can_move_to(@square)
   claim if (old @diary).is_empty() { @square == wish }
+  claim @square == (old self).square_after_turn(now, wish)
   claim @is_on_time(now + 1)
   claim self == Hull { ..old self, square: @square, diary: @diary }
   claim every booked in old @diary { @diary.has(booked) or booked.end() == now + 1 }

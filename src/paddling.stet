@@ -51,11 +51,16 @@ pub fn next_square(town: Town, name: Str) -> Square {
 
 // Where each hull would be after this turn, tows included, unless its own appointment overrules it.
 fn plan_turn(town: Town) -> Map<Text, Square> {
+  claim is_fair_plan(town, result)
+
   var wishes = Map<Text, Square>()
   for name, _ in town.fleet.hulls { wishes[name] = next_square(town, name) }
 
   var under_way = Map<Text, Square>()  // Where each trader who paddles or is towed ends the turn.
   for name in rafts.traders_from_the_front(town) {
+    invariant is_fair_plan(town, wishes)
+    invariant every front, _ in under_way { town.is_trader(front) }
+
     hull = town.fleet.hulls[name]
     if hull.is_at_meeting(town.fleet.now) { continue }
 
@@ -77,6 +82,23 @@ fn plan_turn(town: Town) -> Map<Text, Square> {
 
 // Moves every canoe, and the clock, on by one turn.
 pub fn advance(edit town: Town, edit news: News) {
+  // Only a trader whose own rope is tied to another trader can be towed.
+  claim every name, hull in (old town).fleet.hulls {
+    is_tied_for_towing(old town, name)
+      or town.fleet.hulls[name].square
+        == hull.square_after_turn((old town).fleet.now, next_square(old town, name))
+  }
+
+  // Whoever is tied to it, a canoe that's tied to nobody moves as it would alone.
+  claim every name, hull in (old town).fleet.hulls {
+    if (old town).rope_of(name) is none {
+      town.fleet.hulls[name].square == hull.square_after_turn(
+        (old town).fleet.now,
+        wish_alone(hull, (old town).course_of(name)),
+      )
+    }
+  }
+
   wishes = plan_turn(town)
   before = town.fleet
   town.fleet.advance(wishes)
@@ -96,5 +118,30 @@ pub fn advance(edit town: Town, edit news: News) {
       town.helms.swap_remove(name)
       news.tell(name, "You reach {lake.label(hull.square)}.")
     }
+  }
+}
+
+// Whether every hull has a wish that it could paddle to, which only a tow takes from its own helm.
+spec fn is_fair_plan(town: Town, wishes: Map<Text, Square>) -> Bool {
+  every name, hull in town.fleet.hulls {
+    wishes.get(name) is some(wish)
+      and hull.can_move_to(wish)
+      and (is_tied_for_towing(town, name) or wish == next_square(town, name))
+  }
+}
+
+spec fn is_tied_for_towing(town: Town, name: Text) -> Bool {
+  town.is_trader(name) and town.rope_of(name) is some(front) and town.is_trader(front)
+}
+
+// Where its course or the current would take a canoe that had the lake to itself.
+spec fn wish_alone(hull: Hull, course: Square?) -> Square {
+  if course is some(goal) { return routes.toward(hull.pace(), hull.square, goal) }
+  if lake.terrain(hull.square) is :current(flow)
+      and lake.neighbor(hull.square, flow) is some(next)
+      and lake.is_water(next) {
+    next
+  } else {
+    hull.square
   }
 }

@@ -14,6 +14,8 @@ pub fn leader(town: Town, name: Str) -> Text {
 
 // Every trader, each one after any trader that they're tied to.
 pub fn traders_from_the_front(town: Town) -> List<Text> {
+  claim every name in result { town.is_trader(name) }
+
   var traders = town.traders()
   traders.sort_by_int(name => ropes_from_leader(town, name))
   traders

@@ -127,6 +127,9 @@ pub fn toward(pace: Pace, from: Square, to: Square) -> Square {
 
 // The square that one turn can reach that's nearest to `to`, and of those the first on the map.
 pub fn nearest_in_reach(pace: Pace, from: Square, to: Square) -> Square {
+  claim can_paddle(from, result, pace.strokes)
+  claim if can_paddle(from, to, pace.strokes) { result == to }
+
   within_strokes(from, pace.strokes).min_by(next => (lake.distance(next, to), next))
     else panic("a canoe can stay where it is")
 }

@@ -52,6 +52,10 @@ pub spec fn Town.course_of(self, name: Text) -> Square? {
   if @helms.get(name) is some(:paddling(goal)) { goal } else { none }
 }
 
+pub spec fn Town.rope_of(self, name: Text) -> Text? {
+  if @helms.get(name) is some(:tied(other)) { other } else { none }
+}
+
 // Earliest first.
 pub fn Town.meetings_of(self, name: Str) -> List<Meeting> {
   own = @meetings.filter(meeting => meeting.host == name or meeting.guest == name)
