@@ -59,3 +59,64 @@ scratch copy, and the claims in paddling.stet were still proved.
 - That a canoe keeps its course from one turn to the next, whoever is tied to it. The claim covers one
   turn's move, so a turn could stop any canoe that has a tow.
 - That a proposal lapses only when it's out of reach. Dropping them all would meet the claim.
+
+## 2027-01-08, at 06c0a30
+A second look at the same code, away from towing. Two bugs, both of which cost a seller sales. I found no
+panic and no lost data.
+
+**Tried,** on the built server unless it says otherwise:
+- Selling baskets in the turn that they come aboard, customers at rafts with a full canoe, proposals to
+  canoes on the move, and two proposals from one host.
+- CRLF, a line typed a byte at a time while news arrives, a last line with no ending, and `quit` or an
+  overlong line straight after `join`.
+- Writes that fail and then work again. Commands were refused and the clock stopped, then play went on,
+  and a restart had all of it. SIGTERM while a client's lines were queued, and a restart.
+- 600 days at `--turn 1ms`, with 40 traders leaving and resuming on two connections at once, 19,000
+  resumes in all. Memory stayed near 11 MB and the data under 6 MB, and just seven days' reports were kept.
+- 99 clients that flood calls and never read. They were cut off after about a minute, and the hundredth
+  player's replies and the clock weren't held up.
+- In scratch tests, a customer within earshot of a lone seller, from every pair of squares: all bought
+  within 40 minutes. Every raft of two, side by side and led from the current, kept its rope for two laps.
+
+### Bugs
+Both inputs are on day 1 of a new town.
+
+1. **A seller's public call goes ahead of her private bargain, for baskets that she buys in that turn.**
+   - Input: ann types `go acadja`, and at 06:10 `sell 2 fish to codjo` (at his 18), `sell 4 fish at 13`
+     and `meet codjo after 7:00`. At 07:05, with codjo alongside, she types `buy 6 fish from acadja`.
+   - Right answer: codjo pays 36, in that turn or the next, since by NOTES.md private bargains go first.
+     With the same two offers and the fish already aboard, he does pay 36.
+   - What happened: at 07:10, `You sell 2 fish to codjo for 26 cowries.` The report has that sale, and
+     also the missed connection `ann never got to sell 2 fish to codjo at 18.`
+   - A third party can get the baskets too. Ann calls `sell 4 fish at 8` instead and buys just 3, and cy,
+     also at C2, calls `buy 3 fish at 20`. Codjo should get 2 and cy 1, as they do with the fish already
+     aboard. Cy got all 3, and the report has `ann met codjo, but nothing changed hands.` NOTES.md lets a
+     buyer wait a turn for a seller who has just become able to deliver, but says that when such a seller
+     serves a caller, he serves all of his buyers in their order.
+2. **Customers tie up to a raft where no basket can reach them, and never come nearer.**
+   - Input: ann, bob and cy each type `buy 6 fish from acadja` and `go acadja` at 06:00. At 06:15, cy
+     types `sell 4 fish to bob at 1` and bob `buy 4 fish from cy at 1`, which fills bob's dugout. At 06:25,
+     ann types `go i2`, bob `go h2` and cy `go g2`. At 06:40, bob types `tie ann`, cy `tie bob`, and ann
+     `sell 6 fish at 13`.
+   - Right answer: bai and sika come over to ann and buy. NOTES.md has them come over to such a seller,
+     and README.md says that they "tie up and buy". The water round her is open, and with the same canoes
+     untied, both have bought by 07:00.
+   - What happened: bai tied up to cy at 06:50, and sika at 07:00, with bob's full canoe between them and
+     ann. She had fish on offer until 09:50, but neither got any, and the report says that both went
+     without. Ann wasn't told that anything was held up. In six other places that I put the raft, she sold
+     out all the same, often because another customer happened to bridge the gap.
+
+### For the owner to decide
+- **Should a proposal's half hour to spare allow for drifting and paddling?** SPEC.md has meetings found
+  from routes and currents, but the half hour is sure only for canoes that stay put. Ann is drifting at E3
+  with 8 fish, and bob, at I2, types `meet ann` at 06:30. With nothing more typed, it lapses at 06:50. If
+  she has just typed `go p10`, it lapses in two turns, which is ten seconds. From still water at E2, it
+  lasts seven. Over all pairs of squares, in a scratch test, a proposal to a drifting dugout lapsed in
+  under half an hour 26% of the time if it was empty, and 66% if heavy.
+- **Should a host's proposals avoid each other?** At 06:00, with all three at I2, ann types `meet bob` and
+  `meet cy`. Both are set for I2 at 06:30, so when bob accepts, cy's lapses and is a missed connection.
+- **Should a customer who has finished buying agree to a meeting?** Just after ann sold codjo his 2 fish,
+  bob's `meet codjo` got `codjo agrees to meet at B3 at 06:55.` Codjo called it off a turn later, and that
+  was reported as a missed connection.
+- **Should a call to sell replace a call to buy?** After `buy 3 fish at 9` and `sell 3 fish at 13`, only
+  the second stands. That's NOTES.md's rule, but neither the reply nor README.md tells the player.
