@@ -1,5 +1,6 @@
 import ./actions
 import ./canoes { Model }
+import ./clock
 import ./days
 import ./fleet { Fleet }
 import ./goods { Baskets, Cargo, Cowries }
@@ -26,6 +27,16 @@ pub fn town_of(traders: [(Str, Str, Baskets)]) -> Town {
   town
 }
 
+// The first morning, on which the acadja asks 9 for fish. Each trader has just joined.
+pub fn new_town(names: [Text]) -> Town {
+  var town = town_of([])
+  for name in names {
+    town.fleet.launch(name, Hull { kind: :trader, square: at("I2"), cowries: 60 })
+  }
+
+  town
+}
+
 pub fn trader(model: Model, label: Str, fish: Baskets = 0, cowries: Cowries = 2000) -> Hull {
   Hull { kind: :trader, square: at(label), cargo: Cargo { fish }, cowries, model }
 }
@@ -47,6 +58,10 @@ pub fn play(edit town: Town, turns: Int) -> News {
   var news = News {}
   for _ in 0..turns { days.play_turn(edit town, edit news) }
   news
+}
+
+pub fn play_until(edit town: Town, time: Str) -> News {
+  play(edit town, (clock.parse(time) else panic("that's not a time")) - town.fleet.now)
 }
 
 pub fn square_of(town: Town, name: Str) -> Text { lake.label(town.fleet.hulls[name].square) }

@@ -3,7 +3,7 @@ import ./appointments { Appointment }
 import ./audit
 import ./canoes { Model }
 import ./goods { Cargo }
-import ./helpers { heard_by, play, say, town_of, town_with_ann, trader }
+import ./helpers { heard_by, new_town, play, play_until, say, town_of, town_with_ann, trader }
 import ./hulls { Hull }
 import ./plain_market
 
@@ -181,16 +181,6 @@ test "taking up an offer promises no more baskets than it's for" {
 
 // ## Calling out to buy
 
-// The first morning, on which the acadja asks 9 for fish. Each trader has just joined.
-fn new_town(names: [Text]) -> Town {
-  var town = town_of([])
-  for name in names {
-    town.fleet.launch(name, Hull { kind: :trader, square: helpers.at("I2"), cowries: 60 })
-  }
-
-  town
-}
-
 // Ann and bob are at C2, where he has bought 3 fish.
 fn beside_the_acadja() -> Town {
   var town = new_town(["ann", "bob"])
@@ -325,6 +315,35 @@ test "a cheaper seller who can't deliver doesn't hold up a dearer one" {
   var town = town_of([("ann", "I2", 0), ("bob", "I2", 1), ("cy", square, fish), ("di", "J2", 10)])
   say(edit town, ["cy: sell 1 fish at 2", "bob: sell 1 fish at 9", "ann: buy 1 fish at 9"])
   expect purchases(play(edit town, 1), "ann") == ["You buy 1 fish from bob for 9 cowries."]
+}
+
+// Ann has a bargain with codjo, and a call at this price. At 07:05 he's alongside, and she has no
+// fish yet.
+fn meeting_codjo(price: Int) -> Town {
+  var town = new_town(["ann", "cy"])
+  say(edit town, ["ann: go acadja", "cy: go c2"])
+  _ = play_until(edit town, "6:10")
+  say(edit town, ["ann: sell 2 fish to codjo", "ann: sell 4 fish at {price}"])
+  say(edit town, ["ann: meet codjo after 7:00"])
+  _ = play_until(edit town, "7:05")
+  town
+}
+
+test "a seller's call doesn't undercut her bargain, for fish that she buys in that turn" {
+  var town = meeting_codjo(13)
+  say(edit town, ["ann: buy 6 fish from acadja"])
+  expect heard_by(play_until(edit town, "7:15"), "ann")
+    .has("You sell 2 fish to codjo for 36 cowries.")
+  expect not play_until(edit town, "18:00").misses.any(miss => miss.contains("codjo"))
+}
+
+test "a caller gets only what a bargain leaves, of fish that the seller buys in that turn" {
+  var town = meeting_codjo(8)
+  say(edit town, ["ann: buy 3 fish from acadja", "cy: buy 3 fish at 20"])
+  news = play_until(edit town, "7:15")
+  expect purchases(news, "codjo") == ["You buy 2 fish from ann for 36 cowries."]
+  expect purchases(news, "cy").filter(text => text.contains("from ann"))
+    == ["You buy 1 fish from ann for 8 cowries."]
 }
 
 // ## Random crowds
