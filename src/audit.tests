@@ -12,7 +12,7 @@ import ./lake
 import ./news { News, Refit, Trade }
 import ./offers { Offer }
 import ./paddling
-import ./plain_market { Outcome, pace_of, pace_when_full, spare_kilos, squares_apart }
+import ./plain_market { Outcome, Pair, pace_of, pace_when_full, spare_kilos, squares_apart }
 import ./routes
 import ./town { Helm, Meeting, Town }
 
@@ -109,15 +109,53 @@ fn cheaper_sales(opening: Town, sale: Sale, earlier: [Sale]) -> List<Sale> {
   asks.map(ask => Sale { ..sale, seller: ask.owner, price: ask.price })
 }
 
-// A trader who calls out never pays for a basket while a cheaper seller could hand it over. This
-// replays the trades a basket at a time, and knows nothing of the order in which offers are served.
-pub fn audit_prices(opening: Town, trades: [Trade]) {
+// Whether an offer to buy can take another basket this turn, even if every sale that it allows came
+// off it.
+fn is_still_wanted(opening: Town, bid: Offer, sales: [Sale]) -> Bool {
+  allowance = if opening.fleet.hulls[bid.owner].model is :barge { 6 } else { 3 }
+  min(bid.baskets, allowance) > sales.count(sale => {
+    sale.buyer == bid.owner
+      and sale.good == bid.good
+      and sale.price <= bid.price
+      and (bid.partner else sale.seller) == sale.seller
+  })
+}
+
+// The private bargains that this sale mustn't go ahead of. Where several offers could have made it,
+// it's taken to be by the most private of them.
+fn bargains_at_stake(opening: Town, bargains: [Pair], sale: Sale) -> List<Pair> {
+  sources = bargains.filter(pair => pair.sale == sale)
+  is_named = sources.any(pair => opening.offers[pair.a].partner is not none)
+  bargains.filter(pair => {
+    is_sellers = pair.sale.seller == sale.seller
+      and opening.is_trader(sale.seller)
+      and not is_named
+      and (sources.is_empty() or opening.offers[pair.a].partner is not none)
+    is_buyers = pair.sale.buyer == sale.buyer and was_called_for(opening, sale)
+    pair.sale.good == sale.good and (is_sellers or is_buyers)
+  })
+}
+
+// A trader who calls out never pays for a basket while a cheaper seller could hand it over, and no
+// trader's call takes a basket while a private bargain of theirs could. This replays the trades a
+// basket at a time, and knows nothing of the order in which offers are served.
+pub fn audit_calls(opening: Town, trades: [Trade]) {
   sales = trades.flat_map(trade => List.filled(trade.baskets, trade.sale))
+  if sales.is_empty() { return }
+
+  bargains = plain_market.pairs_in(opening).filter(pair => pair.is_bargain)
   var replay = Outcome { hulls: opening.fleet.hulls, offers: [] }
   for at, sale in sales {
     if was_called_for(opening, sale) {
       for cheaper in cheaper_sales(opening, sale, sales[..at]) {
         expect not replay.can_sell(cheaper, opening.fleet.now)
+      }
+    }
+
+    for bargain in bargains_at_stake(opening, bargains, sale) {
+      if is_still_open(opening.offers[bargain.a], sales[..at])
+          and is_still_wanted(opening, opening.offers[bargain.b], sales[..at]) {
+        expect not replay.can_sell(bargain.sale, opening.fleet.now)
       }
     }
 
@@ -441,7 +479,7 @@ pub fn Auditor.audit_turn(edit self, before: Town, after: Town) -> News {
 
   opening = at_opening(before)
   outcome = plain_market.settle(opening)
-  audit_prices(opening, outcome.trades)
+  audit_calls(opening, outcome.trades)
   for name in before.traders() { @last_seen[name] = outcome.hulls[name] }
   for name, hull in after.fleet.hulls {
     expect hull == outcome.hulls[name]

@@ -414,13 +414,13 @@ test "a crowd makes exactly the trades that a plain model does" {
   expect trades > 3000
 }
 
-test "in a crowd, no trader who calls out pays more than they had to" {
+test "in a crowd, no trader's call pays more than it had to, or goes ahead of their own bargain" {
   set_time_limit(120s)
   var rng = random.new(2)
   for round in 0..6000 {
     opening = if round < 3000 { random_crowd(edit rng) } else { busy_crowd(edit rng) }
     var town = copy opening, news = News {}
     trade(edit town, edit news)
-    audit.audit_prices(opening, news.trades)
+    audit.audit_calls(opening, news.trades)
   }
 }

@@ -104,10 +104,9 @@ fn are_matched(town: Town, ask: Offer, bid: Offer) -> Bool {
 }
 
 // The positions of an ask and a bid that match, and what they'd trade.
-data Pair { a: Int, b: Int, sale: Sale, is_bargain: Bool }
+pub data Pair { a: Int, b: Int, sale: Sale, is_bargain: Bool }
 
-// In the order that they're served.
-fn queue(town: Town) -> List<Pair> {
+pub fn pairs_in(town: Town) -> List<Pair> {
   var pairs = List<Pair>()
   for a, ask in town.offers {
     if ask.side is :buy { continue }
@@ -120,7 +119,12 @@ fn queue(town: Town) -> List<Pair> {
     }
   }
 
-  pairs.sorted_by(pair => {
+  pairs
+}
+
+// In the order that they're served.
+fn queue(town: Town) -> List<Pair> {
+  pairs_in(town).sorted_by(pair => {
     Pair { a, b, is_bargain, .. } = pair
     (ask, bid) = (town.offers[a], town.offers[b])
     unnamed = if ask.partner is none { 1 } else { 0 }
