@@ -29,6 +29,7 @@
     kept.
 13. I'm towed only by a rope that I tied myself.
 14. Nobody slows me or changes my route by tying up to me.
+15. My public call never takes a basket that a private bargain of mine could take at that moment.
 
 ## Other rules that a player would notice
 **Loads and paddling**
@@ -80,6 +81,9 @@
   deliver since he was served, he's served again at once, for all of his buyers of that good in their
   order. One who can't deliver holds up nobody. Other buyers wait for him until the next turn, unless a
   dearer seller serves them first.
+- A trader's private bargains for a good are tried afresh before each basket of it that their call would
+  sell or buy, or that they'd sell by name to a caller. If one can now go through, its seller serves all
+  of his private bargains for that good at once, in their order. One that can't holds up nothing.
 - Any touching hull with room hands a basket on, tied or not, and isn't asked or paid.
 - A new offer replaces the trader's earlier one for the same good and partner. Offers end at dusk.
 - With another trader you have to name a price. With anyone else, leaving it out takes up their offer.

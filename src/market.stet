@@ -95,7 +95,7 @@ spec fn is_fair(before: Town, after: Town, earlier: [Trade], later: [Trade]) -> 
 
 // An offer to sell, and the offers to buy that it serves, in order. Each is a position in the
 // town's offers.
-data Stall { ask: Int, bids: List<Int> }
+data Stall { ask: Int, bids: List<Int>, is_private: Bool }
 
 // Private bargains go first. Then the cheapest seller serves the highest bidder, oldest first.
 fn line_up(town: Town) -> List<Stall> {
@@ -111,7 +111,9 @@ fn line_up(town: Town) -> List<Stall> {
           and is_private(town, town.offers[ask], town.offers[bid]) == is_private_round
       })
 
-      if not suitors.is_empty() { queue.push(Stall { ask, bids: suitors }) }
+      if not suitors.is_empty() {
+        queue.push(Stall { ask, bids: suitors, is_private: is_private_round })
+      }
     }
   }
 
@@ -132,7 +134,7 @@ fn priority(offer: Offer, is_private_round: Bool) -> (Bool, Int, Bool) {
 }
 
 // The stalls `ahead` have been served already. But a sale can let one of those sellers deliver
-// after all, and he's served again before a trader who called out to everyone buys from this one.
+// after all, and he's served again before a basket goes to a sale that he's a rival of.
 fn serve_stall(
   edit town: Town,
   edit news: News,
@@ -153,10 +155,12 @@ fn serve_stall(
       invariant is_fair(old town, town, old news.trades, news.trades)
 
       trade_count = news.trades.size
-      rival = serve_bid(edit town, edit news, stall.ask, bid, ahead, reach, edit allowances[bid])
-      if rival is some(name) {
+      rival = serve_bid(edit town, edit news, stall, bid, ahead, reach, edit allowances)
+      if rival is some(first) {
+        queue = if first.is_private { ahead[..ahead.count(it => it.is_private)] } else { ahead }
+
         // allow(deep-input): it goes no deeper than the queue is long, and offers have a quota.
-        serve_again(edit town, edit news, name, good, ahead, edit allowances)
+        serve_again(edit town, edit news, first.sale.seller, good, queue, edit allowances)
       }
 
       // A buyer may now be too full to hand a basket on.
@@ -191,18 +195,19 @@ fn serve_again(
 fn serve_bid(
   edit town: Town,
   edit news: News,
-  ask: Int,
+  stall: Stall,
   bid: Int,
   ahead: [Stall],
   reach: Reach,
-  edit allowance: Int,
-) -> Text? {
+  edit allowances: [Int],
+) -> Rival? {
   claim is_fair(old town, town, old news.trades, news.trades)
 
+  ask = stall.ask
   sale = try sale_between(town, ask, bid)
   chain = try reach.chain_to(sale.buyer)
 
-  due = min(allowance, min(town.offers[ask].baskets, town.offers[bid].baskets))
+  due = min(allowances[bid], min(town.offers[ask].baskets, town.offers[bid].baskets))
   if due == 0 { return none }
   if town.fleet.hitch(sale, chain) is some(hitch) {
     warn(edit town.offers[ask], edit news, sale, hitch)
@@ -210,12 +215,12 @@ fn serve_bid(
     return none
   }
 
-  rivals = rival_sales(town, bid, ahead)
-  (passed, rival) = hand_over(edit town.fleet, edit news, sale, chain, due, rivals)
+  rivals = rivals_of(town, stall, bid, ahead, allowances)
+  (passed, rival) = hand_over(edit town.fleet, edit news, sale, chain, due, rivals, reach)
   if passed > 0 {
     fill(edit town.offers[ask], passed)
     fill(edit town.offers[bid], passed)
-    allowance -= passed
+    allowances[bid] -= passed
   }
 
   rival
@@ -228,23 +233,51 @@ fn sale_between(town: Town, ask: Int, bid: Int) -> Sale? {
   Sale { seller, buyer, good: town.offers[ask].good, price }
 }
 
-// What the stalls ahead still offer to a trader who called out to everyone, best first.
-fn rival_sales(town: Town, bid: Int, ahead: [Stall]) -> List<Sale> {
-  if town.offers[bid].partner is not none or not town.is_trader(town.offers[bid].owner) {
-    return []
+// A sale by a stall ahead, which goes first if it can be made after all.
+data Rival { sale: Sale, is_private: Bool }
+
+// What the stalls ahead still offer that goes before this sale, best first. A trader who sells
+// keeps their private bargains first, unless this is one that they offered by name. A trader who
+// called out to buy does too, and then takes any better seller.
+fn rivals_of(town: Town, stall: Stall, bid: Int, ahead: [Stall], allowances: [Int]) -> List<Rival> {
+  (offer, want) = (town.offers[stall.ask], town.offers[bid])
+  seller_yields = town.is_trader(offer.owner) and (offer.partner is none or not stall.is_private)
+  buyer_yields = town.is_trader(want.owner) and want.partner is none
+
+  var rivals = List<Rival>()
+  for other in ahead {
+    theirs = town.offers[other.ask]
+    if theirs.good != offer.good or theirs.baskets == 0 { continue }
+
+    is_sellers = seller_yields and other.is_private and theirs.owner == offer.owner
+    for suitor in other.bids {
+      is_buyers = buyer_yields
+        and (suitor == bid or (other.is_private and town.offers[suitor].owner == want.owner))
+      if (is_sellers or is_buyers)
+          and min(allowances[suitor], town.offers[suitor].baskets) > 0
+          and sale_between(town, other.ask, suitor) is some(sale) {
+        rivals.push(Rival { sale, is_private: other.is_private })
+      }
+    }
   }
 
-  open = ahead.filter(stall => town.offers[stall.ask].baskets > 0 and stall.bids.has(bid))
-  open.filter_map(stall => sale_between(town, stall.ask, bid))
+  rivals
 }
 
-// The first seller who could hand over a basket now. The sales all have one buyer and one good.
-fn first_to_deliver(fleet: Fleet, sales: [Sale]) -> Text? {
-  first = try sales.first()
-  reach = chains.reach(fleet, first.buyer, first.good)  // A chain works in either direction.
-  sales.first_where(sale => {
-    reach.chain_to(sale.seller) is some(chain) and fleet.hitch(sale, chain.reversed()) is none
-  })?.seller
+// The first rival who could hand over a basket now. Each has this sale's seller or its buyer.
+fn first_to_deliver(fleet: Fleet, sale: Sale, rivals: [Rival], from_seller: Reach) -> Rival? {
+  if rivals.is_empty() { return none }
+
+  from_buyer = chains.reach(fleet, sale.buyer, sale.good)  // A chain works in either direction.
+  rivals.first_where(rival => {
+    found = if rival.sale.seller == sale.seller {
+      from_seller.chain_to(rival.sale.buyer)
+    } else {
+      from_buyer.chain_to(rival.sale.seller)?.reversed()
+    }
+
+    found is some(chain) and fleet.hitch(rival.sale, chain) is none
+  })
 }
 
 // Passes the baskets that are due, until there's a hitch or one of the `rivals` could deliver the
@@ -255,8 +288,9 @@ fn hand_over(
   sale: Sale,
   chain: [Text],
   due: Int,
-  rivals: [Sale],
-) -> (Int, Text?) {
+  rivals: [Rival],
+  from_seller: Reach,
+) -> (Int, Rival?) {
   require due > 0
   claim 0 <= result.0 <= due
   claim news.trades
@@ -268,12 +302,12 @@ fn hand_over(
 
   claim ledger.holdings_add_up(old fleet, fleet, old news.trades, news.trades)
 
-  var passed = 0, rival: Text? = none
+  var passed = 0, rival: Rival? = none
   while passed < due and fleet.hitch(sale, chain) is none {
     invariant 0 <= passed <= due
     invariant ledger.holdings_add_up(old fleet, fleet, [], [Trade { sale, baskets: passed }])
 
-    rival = first_to_deliver(fleet, rivals)
+    rival = first_to_deliver(fleet, sale, rivals, from_seller)
     if rival is not none { break }
     fleet.pass_basket(sale, chain) catch _ { panic("there was no hitch") }
     passed += 1

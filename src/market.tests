@@ -346,6 +346,29 @@ test "a caller gets only what a bargain leaves, of fish that the seller buys in 
     == ["You buy 1 fish from ann for 8 cowries."]
 }
 
+test "a bargain goes before a call that another buyer took up by name" {
+  var town = town_of([("ann", "I2", 0), ("bob", "I2", 0), ("cy", "I2", 0), ("di", "I2", 1)])
+  say(edit town, ["ann: sell 1 fish to bob at 9", "bob: buy 1 fish from ann at 9"])
+  say(edit town, ["ann: sell 1 fish at 5", "cy: buy 1 fish from ann at 5"])
+  say(edit town, ["di: sell 1 fish at 2", "ann: buy 1 fish from di at 2"])
+  _ = play(edit town, 1)
+  expect town.holdings("bob") == (1, 11) and town.holdings("cy") == (0, 20)
+}
+
+test "a call to buy leaves the last room for a bargain whose fish have just come aboard" {
+  var town = town_of([("ann", "I2", 9), ("bob", "I2", 0), ("di", "I2", 2)])
+  say(edit town, ["bob: sell 1 fish to ann at 1", "ann: buy 1 fish from bob at 1"])
+  say(edit town, ["di: sell 2 fish at 5", "bob: buy 1 fish from di at 5", "ann: buy 1 fish at 5"])
+  expect purchases(play(edit town, 2), "ann") == ["You buy 1 fish from bob for 1 cowrie."]
+}
+
+test "a bargain that can't be kept yet doesn't hold up its seller's call" {
+  var town = town_of([("ann", "I2", 1), ("bob", "F2", 0), ("cy", "I2", 0)])
+  say(edit town, ["ann: sell 1 fish to bob at 9", "bob: buy 1 fish from ann at 9"])
+  say(edit town, ["ann: sell 1 fish at 5", "cy: buy 1 fish at 5"])
+  expect purchases(play(edit town, 1), "cy") == ["You buy 1 fish from ann for 5 cowries."]
+}
+
 // ## Random crowds
 
 // Eight canoes on six squares, with little room, money or time to spare, and many offers.

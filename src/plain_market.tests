@@ -140,16 +140,38 @@ fn Outcome.can_trade(self, town: Town, pair: Pair) -> Bool {
     and @can_sell(pair.sale, town.fleet.now)
 }
 
+// Whether two pairs are served by one offer to sell, at one place in the queue.
+fn share_a_stall(pair: Pair, other: Pair) -> Bool {
+  pair.a == other.a and pair.is_bargain == other.is_bargain
+}
+
+// Whether `pair` waits for an earlier one that can trade after all.
+fn gives_way(town: Town, pair: Pair, other: Pair) -> Bool {
+  Sale { seller, buyer, good, .. } = pair.sale
+  if other.sale.good != good or share_a_stall(pair, other) { return false }
+
+  is_caller = not pair.is_bargain and town.fleet.hulls[buyer].kind is :trader
+  if not other.is_bargain { return is_caller and other.b == pair.b }
+
+  is_named_bargain = pair.is_bargain and town.offers[pair.a].partner is not none
+  (is_caller and other.sale.buyer == buyer)
+    or (other.sale.seller == seller
+      and town.fleet.hulls[seller].kind is :trader
+      and not is_named_bargain)
+}
+
 fn Outcome.serve(edit self, town: Town, pair: Pair, earlier: [Pair]) {
-  is_caller = not pair.is_bargain and @hulls[pair.sale.buyer].kind is :trader
   var is_new_trade = true
   while @can_trade(town, pair) {
-    better =
-      earlier.first_where(other => is_caller and other.b == pair.b and @can_trade(town, other))
+    better = earlier.first_where(other => gives_way(town, pair, other) and @can_trade(town, other))
     if better is some(rival) {
       for at, other in earlier {
         is_his = other.sale.seller == rival.sale.seller and other.sale.good == rival.sale.good
-        if is_his and (other.is_bargain or other.a != pair.a) { @serve(town, other, earlier[..at]) }
+        if is_his
+            and (other.is_bargain or not rival.is_bargain)
+            and not share_a_stall(pair, other) {
+          @serve(town, other, earlier[..at])
+        }
       }
 
       is_new_trade = true
