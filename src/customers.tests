@@ -1,4 +1,4 @@
-import ./helpers { at, heard_by, play, say, town_of }
+import ./helpers { at, heard_by, new_town, play, play_until, say, square_of, town_of }
 import ./refusal { Refusal }
 
 // Adds a customer who wants two fish at 20, and stays out until 10:00.
@@ -67,4 +67,42 @@ test "a customer whom nobody serves heads home after four hours" {
   // No household is over eight turns away for an empty canoe.
   _ = play(edit town, 9)
   expect names[..early_risers].all(name => not town.fleet.hulls.has(name))
+}
+
+// ## Calls and meetings
+
+fn baskets_bought(news: News, buyer: Str) -> Int {
+  news.trades.filter(trade => trade.sale.buyer == buyer).sum(trade => trade.baskets)
+}
+
+// It's 06:10, and ann is fetching fish.
+fn with_a_rival() -> Town {
+  var town = new_town(["ann", "bob"])
+  say(edit town, ["ann: buy 6 fish from acadja", "ann: go acadja"])
+  _ = play_until(edit town, "6:10")
+  town
+}
+
+test "customers whose meetings are hours off come over to a call, and then call them off" {
+  var town = with_a_rival()
+  say(edit town, ["bob: meet sika after 10:00", "bob: meet codjo after 8:00"])
+  expect town.meetings.map(meeting => meeting.appointment.square) == [at("F2"), at("F2")]
+  _ = play_until(edit town, "6:20")
+  say(edit town, ["ann: sell 6 fish at 13"])
+  news = play_until(edit town, "6:45")
+  expect baskets_bought(news, "sika") == 4 and baskets_bought(news, "codjo") == 2
+  expect (news.misses + play(edit town, 1).misses).sorted()
+    == ["codjo called off meeting bob.", "sika called off meeting bob."]
+}
+
+test "a customer whose meeting is half an hour off keeps to it, and comes over afterward" {
+  var town = with_a_rival()
+  _ = play_until(edit town, "6:15")
+  say(edit town, ["bob: meet codjo after 6:45"])
+  _ = play_until(edit town, "6:20")
+  say(edit town, ["ann: sell 6 fish at 13"])
+  expect baskets_bought(play_until(edit town, "6:35"), "sika") == 4
+  expect baskets_bought(play_until(edit town, "7:15"), "codjo") == 0
+  expect square_of(town, "codjo") == "F2"
+  expect baskets_bought(play_until(edit town, "7:30"), "codjo") == 2
 }
