@@ -294,13 +294,60 @@ pub fn audit_town(town: Town) {
   }
 }
 
-// The town as a turn's trading begins. Customers come and go within a turn, so this can't be told
-// from how the turn ends.
-fn at_opening(before: Town) -> Town {
-  var town = copy before, unheard = News {}
-  paddling.advance(edit town, edit unheard)
-  customers.act(edit town, edit unheard)
-  town
+// ## Customers
+
+// The trader whose call a customer has to be answering.
+pub fn caller_for(town: Town, name: Str) -> Text? {
+  (hull, now) = (town.fleet.hulls[name], town.fleet.now)
+  want = try town.offers.first_where(offer => offer.owner == name)
+  if now >= town.customers[name].leaves_at or hull.diary.any(booked => booked.start <= now + 6) {
+    return none
+  }
+
+  calls = town.offers.filter(call => {
+    seller = town.fleet.hulls[call.owner]
+    call.side is :sell
+      and call.good == want.good
+      and (call.partner else name) == name
+      and call.price * 100 <= want.price * 85
+      and seller.kind is :trader
+      and seller.cargo.count(want.good) > 0
+      and squares_apart(hull.square, seller.square) <= 7
+      and town.helms.get(call.owner) is not some(:paddling(_))
+  })
+
+  calls.min_by(call => call.price)?.owner
+}
+
+// A customer with a meeting heads for it, unless they have a call to answer. Then they steer just as
+// they would with no meeting.
+fn audit_booked_customer(moved: Town, opening: Town, name: Str) {
+  next = moved.fleet.hulls[name].diary.first() else return
+  if caller_for(moved, name) is none {
+    expect opening.helms[name] == :paddling(next.square)
+    return
+  }
+
+  var free = copy moved, unheard = News {}
+  for booked in moved.fleet.hulls[name].diary { free.fleet.release(name, booked) }
+  customers.act(edit free, edit unheard)
+  expect opening.helms.get(name) == free.helms.get(name)
+}
+
+// Audits the customers' steering, and returns the town as the turn's trading begins. They come and go
+// within a turn, so this can't be told from how the turn ends.
+fn audit_opening(before: Town) -> Town {
+  var moved = copy before, unheard = News {}
+  paddling.advance(edit moved, edit unheard)
+  var opening = copy moved
+  customers.act(edit opening, edit unheard)
+  for name, _ in moved.customers {
+    if opening.offers.any(offer => offer.owner == name) {
+      audit_booked_customer(moved, opening, name)
+    }
+  }
+
+  opening
 }
 
 // ## Missed connections
@@ -477,7 +524,7 @@ pub fn Auditor.audit_turn(edit self, before: Town, after: Town) -> News {
     return News {}
   }
 
-  opening = at_opening(before)
+  opening = audit_opening(before)
   outcome = plain_market.settle(opening)
   audit_calls(opening, outcome.trades)
   for name in before.traders() { @last_seen[name] = outcome.hulls[name] }

@@ -1,16 +1,9 @@
-import ./helpers { at, heard_by, new_town, play, play_until, say, square_of, town_of }
+import ./helpers { add_customer, at, heard_by, new_town, play, play_until, say, square_of, town_of }
 import ./refusal { Refusal }
-
-// Adds a customer who wants two fish at 20, and stays out until 10:00.
-fn Town.add_customer(edit self, name: Str, label: Str) {
-  @fleet.launch(name, Hull { kind: :customer, square: at(label), cowries: 40 })
-  @customers[name] = Customer { home: :zinsou, leaves_at: 48 }
-  @offers.push(Offer { owner: name, side: :buy, good: :fish, baskets: 2, price: 20 })
-}
 
 test "a customer agrees to a meeting at once, buys there and goes home" {
   var town = town_of([("ann", "C2", 9)])
-  town.add_customer("zoe", "P10")
+  add_customer(edit town, "zoe", "P10")
   say(edit town, ["ann: sell 2 fish to zoe", "ann: meet zoe"])
   news = play(edit town, 24)
   expect heard_by(news, "ann").has("You sell 2 fish to zoe for 40 cowries.")
@@ -19,21 +12,21 @@ test "a customer agrees to a meeting at once, buys there and goes home" {
 
 test "a customer won't stay out late for a meeting" {
   var town = town_of([("ann", "C2", 9)])
-  town.add_customer("zoe", "P10")
+  add_customer(edit town, "zoe", "P10")
   expect say(edit town, ["ann: meet zoe after 10:05"]) fails Refusal { .. }
   say(edit town, ["ann: meet zoe after 10:00"])
 }
 
 test "a customer whom a rival serves first calls the meeting off" {
   var town = town_of([("ann", "C2", 9), ("bob", "P10", 2)])
-  town.add_customer("zoe", "P10")
+  add_customer(edit town, "zoe", "P10")
   say(edit town, ["ann: meet zoe after 09:00", "bob: sell 2 fish to zoe"])
   expect play(edit town, 2).misses == ["zoe called off meeting ann."]
 }
 
 test "a customer catches up with a drifting bargain, and ties up to buy" {
   var town = town_of([("ann", "E3", 9)])
-  town.add_customer("zoe", "A3")
+  add_customer(edit town, "zoe", "A3")
   say(edit town, ["ann: sell 9 fish at 17"])
   heard = heard_by(play(edit town, 4), "ann")
   expect heard.has("zoe ties up to you.") and heard.has("You sell 2 fish to zoe for 34 cowries.")
@@ -43,7 +36,7 @@ test "a call draws nobody if it's too dear, too far off or has no goods behind i
   (label, fish, price, is_drawn) =
     each(("J2", 1, 17, true), ("J2", 1, 18, false), ("K2", 1, 17, false), ("J2", 0, 17, false))
   var town = town_of([("ann", label, fish)])
-  town.add_customer("zoe", "C2")
+  add_customer(edit town, "zoe", "C2")
   want = town.offers[town.offers.size - 1]
   say(edit town, ["ann: sell 1 fish at {price}"])
   expect (bargain_for(town, want) == "ann") == is_drawn

@@ -4,7 +4,7 @@ import ./actions
 import ./appointments { Appointment }
 import ./audit { Auditor, one_of, random_command, rich_command, traders }
 import ./canoes { Model }
-import ./helpers { heard_by, say, town_of, trader }
+import ./helpers { add_customer, heard_by, say, town_of, trader }
 import ./lake
 import ./protocol
 import ./town { Meeting }
@@ -16,6 +16,7 @@ data Tally {
   tows_kept_up: Int = 0,
   tows_lagging: Int = 0,
   tows_left_for_meetings: Int = 0,
+  calls_before_meetings: Int = 0,  // Turns on which a customer with a meeting answered a call.
 }
 
 fn Tally.count_tow(edit self, before: Town, after: Town, name: Str) {
@@ -59,6 +60,10 @@ fn play_at_random(
       if town.day == before.day { tally.count_tow(before, town, name) }
     }
 
+    tally.calls_before_meetings += town.customers.count((name, _) => {
+      not town.fleet.hulls[name].diary.is_empty() and audit.caller_for(town, name) is not none
+    })
+
     tally.trades += news.trades.size
     if town.meetings.any(meeting => meeting.has_begun(town.fleet.now)) { tally.meeting_turns += 1 }
   }
@@ -94,10 +99,13 @@ test "the rules hold through two days in which rich traders keep changing canoes
   }
 }
 
+const water = List.filled_by(lake.square_count, i => lake.Square(i)).filter(it => lake.is_water(it))
+
+fn any_water(edit rng: Rng) -> lake.Square { water[rng.below(water.size)] }
+
 // A raft of all sorts of canoes and loads, whose traders have meetings soon and courses to follow.
 fn random_raft(edit rng: Rng) -> Town {
-  water = List.filled_by(lake.square_count, i => lake.Square(i)).filter(it => lake.is_water(it))
-  center = water[rng.below(water.size)]
+  center = any_water(edit rng)
   berths = lake.water_beside(center) + [center, center, center]
   var town = town_of([])
   for name in traders {
@@ -108,7 +116,7 @@ fn random_raft(edit rng: Rng) -> Town {
 
   for _ in 0..4 {
     (host, guest) = (one_of(edit rng, traders), one_of(edit rng, traders))
-    appointment = Appointment { square: water[rng.below(water.size)], start: 1 + rng.below(9) }
+    appointment = Appointment { square: any_water(edit rng), start: 1 + rng.below(9) }
     if lake.terrain(appointment.square) is :still
         and town.fleet.can_meet(host, guest, appointment)
         and not town.meetings.any(meeting => meeting.is_between(host, guest)) {
@@ -118,7 +126,7 @@ fn random_raft(edit rng: Rng) -> Town {
   }
 
   for name in traders {
-    say(edit town, ["{name}: go {lake.label(water[rng.below(water.size)])}"])
+    say(edit town, ["{name}: go {lake.label(any_water(edit rng))}"])
     for _ in 0..2 {
       say(edit town, ["{name}: tie {one_of(edit rng, traders)}"]) catch _ {}
     }
@@ -139,4 +147,32 @@ test "the rules hold through an hour in tow, whatever the canoes, the ropes and 
   }
 
   expect kept_up > 1000 and lagging > 500 and left_for_meetings > 100
+}
+
+// Ann is calling out fish, and bob has booked some of the customers for one time or another.
+fn random_shop(edit rng: Rng) -> Town {
+  var town = town_of([])
+  for name in traders {
+    town.fleet.launch(name, trader(:dugout, lake.label(any_water(edit rng)), 10))
+  }
+
+  say(edit town, ["ann: sell 10 fish at 13"])
+  for name in ["xena", "yves", "zoe"] {
+    add_customer(edit town, name, lake.label(any_water(edit rng)))
+    say(edit town, ["bob: meet {name} after {clock.label(rng.below(30))}"]) catch _ {}
+  }
+
+  town
+}
+
+test "the rules hold through an hour of calls, whenever and wherever the customers' meetings are" {
+  set_time_limit(120s)
+  var calls_before_meetings = 0
+  for seed in 0..300 {
+    var rng = random.new(seed)
+    tally = play_at_random(random_shop(edit rng), seed, 12, random_command)
+    calls_before_meetings += tally.calls_before_meetings
+  }
+
+  expect calls_before_meetings > 300
 }

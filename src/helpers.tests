@@ -7,8 +7,9 @@ import ./goods { Baskets, Cargo, Cowries }
 import ./hulls { Hull }
 import ./lake { Square }
 import ./news { News }
+import ./offers { Offer }
 import ./protocol
-import ./town { Town }
+import ./town { Customer, Town }
 
 pub fn at(label: Str) -> Square { lake.parse_square(label) else panic("that's not a square") }
 
@@ -46,6 +47,13 @@ pub fn town_with_ann(canoe: Hull, others: [(Str, Str, Baskets)] = []) -> Town {
   var town = town_of(others)
   town.fleet.launch("ann", canoe)
   town
+}
+
+// Adds a customer who wants two fish at 20, and stays out until 10:00.
+pub fn add_customer(edit town: Town, name: Str, label: Str) {
+  town.fleet.launch(name, Hull { kind: :customer, square: at(label), cowries: 40 })
+  town.customers[name] = Customer { home: :zinsou, leaves_at: 48 }
+  town.offers.push(Offer { owner: name, side: :buy, good: :fish, baskets: 2, price: 20 })
 }
 
 pub fn fleet_of(traders: [(Str, Str, Baskets)]) -> Fleet {
