@@ -92,6 +92,8 @@
   traders afloat. Their prices change each day.
 - A customer heads home after four hours. They come over to a trader within 7 squares who isn't
   paddling, has the goods and asks at most 85% of what they'd pay.
+- A customer whose next meeting is more than half an hour off comes over as if they had none, but turns
+  back when going on would make them late. Otherwise they head for the meeting place, and wait there.
 
 **Meetings**
 - Nobody can be late. The only way out of a meeting is to call it off.

@@ -319,8 +319,8 @@ pub fn caller_for(town: Town, name: Str) -> Text? {
   calls.min_by(call => call.price)?.owner
 }
 
-// A customer with a meeting heads for it, unless they have a call to answer. Then they steer just as
-// they would with no meeting.
+// A customer with a meeting heads for it, unless they have a call to answer. Then they steer just
+// as they would with no meeting.
 fn audit_booked_customer(moved: Town, opening: Town, name: Str) {
   next = moved.fleet.hulls[name].diary.first() else return
   if caller_for(moved, name) is none {
@@ -334,8 +334,8 @@ fn audit_booked_customer(moved: Town, opening: Town, name: Str) {
   expect opening.helms.get(name) == free.helms.get(name)
 }
 
-// Audits the customers' steering, and returns the town as the turn's trading begins. They come and go
-// within a turn, so this can't be told from how the turn ends.
+// Audits the customers' steering, and returns the town as the turn's trading begins. They come and
+// go within a turn, so this can't be told from how the turn ends.
 fn audit_opening(before: Town) -> Town {
   var moved = copy before, unheard = News {}
   paddling.advance(edit moved, edit unheard)

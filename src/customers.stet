@@ -31,6 +31,9 @@ const average_rest = 6
 const earshot = 7
 const bargain_percent = 85
 
+// A customer answers no call for this long before a meeting.
+const turns_kept_for_meeting = 6
+
 // Runs after the canoes have moved and before they trade, so that a customer ties up and then buys.
 pub fn act(edit town: Town, edit news: News) {
   var rng = random.stream(town.day, town.fleet.now)
@@ -69,12 +72,16 @@ fn steer(edit town: Town, edit news: News, edit rng: Rng, name: Str, customer: C
     return
   })
 
-  if town.fleet.hulls[name].diary.first() is some(next) {
-    town.helms[name] = :paddling(next.square)
-  } else if town.fleet.now >= customer.leaves_at {
-    head_home(edit town, edit news, name, customer.home)
-  } else if bargain_for(town, want) is some(seller) {
+  // The fleet turns back a customer whom a call would make late.
+  next = copy town.fleet.hulls[name].diary.first()
+  is_due = next is some(meeting) and meeting.start - town.fleet.now <= turns_kept_for_meeting
+  is_leaving = town.fleet.now >= customer.leaves_at
+  if not (is_due or is_leaving) and bargain_for(town, want) is some(seller) {
     approach(edit town, edit news, want, seller)
+  } else if next is some(meeting) {
+    town.helms[name] = :paddling(meeting.square)
+  } else if is_leaving {
+    head_home(edit town, edit news, name, customer.home)
   } else if is_restless {
     visit(edit town, name, pick(edit rng, Landing.all))
   }

@@ -99,3 +99,14 @@ test "a customer whose meeting is half an hour off keeps to it, and comes over a
   expect square_of(town, "codjo") == "F2"
   expect baskets_bought(play_until(edit town, "7:30"), "codjo") == 2
 }
+
+test "a customer who came over gives up half an hour before their meeting" {
+  var town = town_of([("ann", "I2", 3), ("bob", "C2", 0)])
+  add_customer(edit town, "zoe", "C2")
+  town.offers[town.offers.size - 1].baskets = 3  // She can't pay for the third, so she stays.
+  say(edit town, ["bob: meet zoe after 7:00", "ann: sell 3 fish to zoe at 17"])
+  _ = play_until(edit town, "6:30")
+  expect square_of(town, "zoe") == "I1"
+  _ = play_until(edit town, "6:45")
+  expect square_of(town, "zoe") == "C2"
+}
