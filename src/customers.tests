@@ -110,3 +110,37 @@ test "a customer who came over gives up half an hour before their meeting" {
   _ = play_until(edit town, "6:45")
   expect square_of(town, "zoe") == "C2"
 }
+
+// ## Rafts with a full canoe
+
+test "customers go past a full canoe to reach the seller" {
+  var town = new_town(["ann", "bob", "cy"])
+  for name in town.traders() {
+    say(edit town, ["{name}: buy 6 fish from acadja", "{name}: go acadja"])
+  }
+
+  _ = play_until(edit town, "6:15")
+  say(edit town, ["cy: sell 4 fish to bob at 1", "bob: buy 4 fish from cy at 1"])
+  _ = play_until(edit town, "6:25")
+  say(edit town, ["ann: go i2", "bob: go h2", "cy: go g2"])
+  _ = play_until(edit town, "6:40")
+  say(edit town, ["bob: tie ann", "cy: tie bob", "ann: sell 6 fish at 13"])
+  _ = play_until(edit town, "7:15")
+  expect town.fleet.hulls["bob"].cargo.fish == 10 and town.fleet.hulls["ann"].cargo.fish == 0
+}
+
+test "a customer in a raft comes nearer once the way is blocked" {
+  var town = town_of([("ann", "I2", 3), ("bob", "H2", 9)])
+  add_customer(edit town, "zoe", "G2")
+  say(edit town, ["bob: tie ann", "ann: sell 3 fish at 13", "bob: buy 1 fish from ann at 13"])
+  news = play(edit town, 1)
+  expect heard_by(news, "bob").has("zoe ties up to you.") and baskets_bought(news, "zoe") == 0
+  expect baskets_bought(play(edit town, 2), "zoe") == 2
+}
+
+test "a customer comes nearer even if the raft is drifting on their own canoe" {
+  var town = town_of([("ann", "E3", 2), ("bob", "F3", 10)])
+  add_customer(edit town, "zoe", "G3")
+  say(edit town, ["ann: tie bob", "bob: tie zoe", "ann: sell 2 fish at 13"])
+  expect baskets_bought(play(edit town, 2), "zoe") == 2
+}
