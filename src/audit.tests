@@ -334,6 +334,14 @@ fn audit_booked_customer(moved: Town, opening: Town, name: Str) {
   expect opening.helms.get(name) == free.helms.get(name)
 }
 
+// A customer with a call to answer is either under way, or where the seller's baskets can reach.
+fn audit_waiting_customer(moved: Town, opening: Town, want: Offer) {
+  seller = caller_for(moved, want.owner) else return
+  sale = Sale { seller, buyer: want.owner, good: want.good, price: want.price }
+  expect opening.helms.get(want.owner) is some(:paddling(_))
+    or Outcome { hulls: moved.fleet.hulls, offers: [] }.can_deliver(sale)
+}
+
 // Audits the customers' steering, and returns the town as the turn's trading begins. They come and
 // go within a turn, so this can't be told from how the turn ends.
 fn audit_opening(before: Town) -> Town {
@@ -342,9 +350,9 @@ fn audit_opening(before: Town) -> Town {
   var opening = copy moved
   customers.act(edit opening, edit unheard)
   for name, _ in moved.customers {
-    if opening.offers.any(offer => offer.owner == name) {
-      audit_booked_customer(moved, opening, name)
-    }
+    want = opening.offers.first_where(offer => offer.owner == name) else continue
+    audit_booked_customer(moved, opening, name)
+    audit_waiting_customer(moved, opening, want)
   }
 
   opening

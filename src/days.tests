@@ -4,9 +4,10 @@ import ./actions
 import ./appointments { Appointment }
 import ./audit { Auditor, one_of, random_command, rich_command, traders }
 import ./canoes { Model }
-import ./helpers { add_customer, heard_by, say, town_of, trader }
+import ./helpers { add_customer, heard_by, play, say, town_of, trader }
 import ./lake
 import ./protocol
+import ./rafts
 import ./town { Meeting }
 
 data Tally {
@@ -175,4 +176,57 @@ test "the rules hold through an hour of calls, whenever and wherever the custome
   }
 
   expect calls_before_meetings > 300
+}
+
+// A straggling raft, many of whose canoes are full, with ann calling out fish somewhere in it. The
+// customer zoe is in it too, and may be at its head.
+fn blocked_raft(edit rng: Rng) -> Town {
+  var names = traders + ["zoe"], town = town_of([]), square = any_water(edit rng), unheard = News {}
+  rng.shuffle(edit names)
+  for at, name in names {
+    if name == "zoe" {
+      add_customer(edit town, name, lake.label(square))
+    } else {
+      fish = if name == "ann" or rng.below(2) == 0 { 10 } else { 9 }
+      town.fleet.launch(name, trader(:dugout, lake.label(square), fish))
+    }
+
+    if at > 0 {
+      rafts.make_fast(edit town, edit unheard, name, names[at - 1])
+    }
+
+    sides = lake.water_beside(square)
+    square = sides[rng.below(sides.size)]
+  }
+
+  add_customer(edit town, "yves", lake.label(any_water(edit rng)))
+  say(edit town, ["ann: sell 10 fish at 13"])
+  town
+}
+
+test "no customer is left unserved after answering a call for an hour, whatever the raft" {
+  set_time_limit(120s)
+  var served = 0
+  for seed in 0..1000 {
+    var rng = random.new(seed)
+    var town = blocked_raft(edit rng), answering: List<Text> = ["yves", "zoe"]
+    for _ in 0..12 {
+      news = play(edit town, 1)
+      answering.retain(name => audit.caller_for(town, name) is not none)
+      served += news.trades.count(trade => trade.sale.buyer is "yves" | "zoe")
+      if answering.is_empty() { break }
+    }
+
+    expect answering.is_empty()
+  }
+
+  expect served > 1000
+}
+
+test "the rules hold through an hour of calls from a raft with full canoes" {
+  set_time_limit(120s)
+  for seed in 0..300 {
+    var rng = random.new(seed)
+    _ = play_at_random(blocked_raft(edit rng), seed, 12, random_command)
+  }
 }

@@ -57,7 +57,7 @@ fn with_basket(hull: Hull, good: Good) -> Hull { Hull { ..hull, cargo: hull.carg
 pub data Outcome { hulls: Map<Text, Hull>, offers: List<Offer>, trades: List<Trade> = [] }
 
 // Spreads the basket to every hull that could hold it, until there are no more.
-fn Outcome.can_deliver(self, sale: Sale) -> Bool {
+pub fn Outcome.can_deliver(self, sale: Sale) -> Bool {
   var holders: List<Text> = [sale.seller]
   while not holders.has(sale.buyer) {
     next = @hulls.keys().filter(name => {
