@@ -30,6 +30,7 @@
 13. I'm towed only by a rope that I tied myself.
 14. Nobody slows me or changes my route by tying up to me.
 15. My public call never takes a basket that a private bargain of mine could take at that moment.
+16. A customer who comes over to buy never waits where my baskets can't reach them.
 
 ## Other rules that a player would notice
 **Loads and paddling**
@@ -92,6 +93,8 @@
   traders afloat. Their prices change each day.
 - A customer heads home after four hours. They come over to a trader within 7 squares who isn't
   paddling, has the goods and asks at most 85% of what they'd pay.
+- A customer who comes over ties up to the nearest canoe of the seller's raft that could hand them a
+  basket from the seller. If the way is blocked later, they let go in the next turn and come nearer.
 - A customer whose next meeting is more than half an hour off comes over as if they had none, but turns
   back when going on would make them late. Otherwise they head for the meeting place, and wait there.
 

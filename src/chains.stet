@@ -23,6 +23,8 @@ pub fn reach(fleet: Fleet, from: Str, good: Good) -> Reach {
   Reach { givers }
 }
 
+pub fn Reach.has(self, name: Str) -> Bool { @givers.has(name) }
+
 // A shortest chain, with both of its ends.
 pub fn Reach.chain_to(self, name: Str) -> List<Text>? {
   var chain: List<Text> = [name], giver = try @givers.get(name)

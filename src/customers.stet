@@ -1,6 +1,7 @@
 // The townspeople, who come out by canoe to buy one thing. They visit landings until they've
 // bought it or run out of time, and then go home.
 import random { Rng }
+import ./chains
 import ./clock { Turn }
 import ./goods { Good }
 import ./hulls { Hull }
@@ -115,9 +116,12 @@ fn bargain_for(town: Town, want: Offer) -> Text? {
   calls.min_by(call => call.price)?.owner
 }
 
-// Makes for the nearest canoe of the seller's raft, and ties up to it.
+// Makes for the nearest canoe of the seller's raft that could hand on a basket of theirs, and ties
+// up to it.
 fn approach(edit town: Town, edit news: News, want: Offer, seller: Str) {
-  if rafts.leader(town, want.owner) == rafts.leader(town, seller) { return }
+  reach = chains.reach(town.fleet, seller, want.good)
+  is_in_raft = rafts.leader(town, want.owner) == rafts.leader(town, seller)
+  if is_in_raft and reach.has(want.owner) { return }
 
   canoe = town.fleet.hulls[want.owner]
   var nearest: Text = seller
@@ -125,7 +129,7 @@ fn approach(edit town: Town, edit news: News, want: Offer, seller: Str) {
     hull = town.fleet.hulls[mate]
     is_nearer = lake.distance(canoe.square, hull.square)
       < lake.distance(canoe.square, town.fleet.hulls[nearest].square)
-    if is_nearer and hull.has_room_for(want.good) { nearest = mate }
+    if is_nearer and reach.has(mate) and hull.has_room_for(want.good) { nearest = mate }
   }
 
   if canoe.touches(town.fleet.hulls[nearest]) {
