@@ -1,5 +1,5 @@
 import ./appointments { Appointment }
-import ./helpers { at, heard_by, play, reply, say, square_of, town_of, trader }
+import ./helpers { at, heard_by, new_town, play, reply, say, square_of, town_of, trader }
 import ./town { Meeting }
 import ./views
 
@@ -174,6 +174,45 @@ test "a tow that falls one square behind keeps its rope" {
   expect squares(town) == "G2 H2 G2"
   _ = play(edit town, 1)
   expect squares(town) == "D2 E2 G2" and rafts.mates(town, "ann") == ["bob"]
+}
+
+// Plays turns after each of which bob is still tied to ann, and returns the squares that she
+// passes.
+fn stay_tied(edit town: Town, turns: Int) -> List<Text> {
+  var passed = List<Text>()
+  for _ in 0..turns {
+    _ = play(edit town, 1)
+    expect town.helms.get("bob") == :tied("ann")
+    expect town.fleet.hulls["bob"].touches(town.fleet.hulls["ann"])
+    passed.push(square_of(town, "ann"))
+  }
+
+  passed
+}
+
+test "a faster tow that starts a square away finds a way to keep its rope" {
+  var town = town_of([("ann", "J6", 8), ("bob", "K6", 4)])
+  say(edit town, ["bob: tie ann"])
+  expect reply(edit town, "ann", "go a5") == "You paddle for A5, 45 minutes away."
+  expect stay_tied(edit town, 9)[..3] == ["J7", "J8", "I9"]
+  expect square_of(town, "ann") == "A5" and square_of(town, "bob") == "A5"
+}
+
+test "an equal tow that starts a square away finds a way to keep its rope" {
+  var town = new_town(["ann", "bob"])
+  say(edit town, ["bob: go h2"])
+  _ = play(edit town, 1)
+  say(edit town, ["bob: tie ann", "ann: go p10"])
+  _ = stay_tied(edit town, 4)
+  expect square_of(town, "ann") == "P10" and square_of(town, "bob") == "P10"
+}
+
+test "a slower tow loses its rope, even from the same square" {
+  var town = town_of([("ann", "C2", 0), ("bob", "C2", 4)])
+  say(edit town, ["bob: tie ann", "ann: go p10"])
+  _ = stay_tied(edit town, 1)
+  expect heard_by(play(edit town, 1), "bob").has("You're no longer tied to ann.")
+  expect square_of(town, "bob") == "G3"
 }
 
 test "a towed trader leaves in time for their own meeting, and takes their own tow along" {
