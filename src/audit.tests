@@ -189,6 +189,28 @@ fn drifted(town: Town, name: Str) -> Int {
   }
 }
 
+// Where one turn could take a hull from this square, starting with those nearest to `goal`.
+pub fn moves_toward(hull: Hull, from: Int, goal: Int) -> List<Int> {
+  pace = pace_of(hull)
+  squares = List.filled_by(198, at => at).filter(square => routes.turns(pace, from, square) <= 1)
+  squares.sorted_by(square => squares_apart(square, goal))
+}
+
+// Whether some way of paddling from this square would touch each of those `ahead`, one a turn.
+pub fn can_stay_alongside(hull: Hull, from: Int, ahead: [Int]) -> Bool {
+  pace = pace_of(hull)
+  var places: List<Int> = [from]
+  for front in ahead {
+    places = [front, front - 18, front - 1, front + 1, front + 18].filter(square => {
+      0 <= square < 198
+        and squares_apart(square, front) <= 1
+        and places.any(place => routes.turns(pace, place, square) <= 1)
+    })
+  }
+
+  not places.is_empty()
+}
+
 // Where a trader who paddles or is towed ends this turn.
 fn destination(town: Town, name: Str) -> Int? {
   hull = town.fleet.hulls[name]

@@ -4,7 +4,7 @@ import ./actions
 import ./appointments { Appointment }
 import ./audit { Auditor, one_of, random_command, rich_command, traders }
 import ./canoes { Model }
-import ./helpers { add_customer, heard_by, play, say, town_of, trader }
+import ./helpers { add_customer, any_water, heard_by, play, say, town_of, trader }
 import ./lake
 import ./protocol
 import ./rafts
@@ -99,10 +99,6 @@ test "the rules hold through two days in which rich traders keep changing canoes
     expect tally.trades > 0 and tally.meeting_turns > 0 and tally.refits > 0
   }
 }
-
-const water = List.filled_by(lake.square_count, i => lake.Square(i)).filter(it => lake.is_water(it))
-
-fn any_water(edit rng: Rng) -> lake.Square { water[rng.below(water.size)] }
 
 // A raft of all sorts of canoes and loads, whose traders have meetings soon and courses to follow.
 fn random_raft(edit rng: Rng) -> Town {

@@ -1,3 +1,4 @@
+import random { Rng }
 import ./actions
 import ./canoes { Model }
 import ./clock
@@ -12,6 +13,10 @@ import ./protocol
 import ./town { Customer, Town }
 
 pub fn at(label: Str) -> Square { lake.parse_square(label) else panic("that's not a square") }
+
+const water = List.filled_by(lake.square_count, i => Square(i)).filter(it => lake.is_water(it))
+
+pub fn any_water(edit rng: Rng) -> Square { water[rng.below(water.size)] }
 
 // Each trader is given by a name, a square and baskets of fish, and has 20 cowries.
 pub fn town_of(traders: [(Str, Str, Baskets)]) -> Town {

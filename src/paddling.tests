@@ -1,5 +1,8 @@
+import random { Rng }
 import ./appointments { Appointment }
-import ./helpers { at, heard_by, new_town, play, reply, say, square_of, town_of, trader }
+import ./audit
+import ./canoes { Model }
+import ./helpers { any_water, at, heard_by, new_town, play, reply, say, square_of, town_of, trader }
 import ./town { Meeting }
 import ./views
 
@@ -251,4 +254,67 @@ test "a tow carries on after the night" {
   say(edit town, ["bob: tie ann", "ann: go p10"])
   travel_together(edit town, ["ann", "bob"], 5)
   expect town.day == 2 and squares(town) == "P10 P10 G2"
+}
+
+// ## Random tows
+
+// Bob is tied to ann and cy to bob, each a square away, in any canoes with any loads. Ann is about
+// to leave for somewhere, by `go` or for a meeting that leaves her no time to spare.
+fn random_line(edit rng: Rng) -> Town {
+  var town = town_of([]), square = any_water(edit rng)
+  for name in ["ann", "bob", "cy"] {
+    model = Model.all[rng.below(4)]
+    fish = rng.below(model.full_load().max_kilos / 10 + 1)
+    town.fleet.launch(name, trader(model, lake.label(square), fish))
+    sides = lake.water_beside(square)
+    square = sides[rng.below(sides.size)]
+  }
+
+  say(edit town, ["bob: tie ann", "cy: tie bob"])
+  (ann, goal) = (copy town.fleet.hulls["ann"], any_water(edit rng))
+  is_at_rest = lake.terrain(ann.square) is :still and ann.square != goal
+  if rng.below(2) == 0 and is_at_rest and lake.terrain(goal) is :still {
+    town.fleet.launch("di", dugout(lake.label(goal)))
+    town.arrange("ann", "di", lake.label(goal), ann.turns_to(goal))
+  } else {
+    say(edit town, ["ann: go {lake.label(goal)}"])
+  }
+
+  town
+}
+
+// Judges a tow by where the canoe in front was seen to go. `seen` is the town before that one's
+// trip, and after each turn of it. Returns how many turns the tow went along for.
+fn judge_tow(seen: [Town], name: Str, front: Str) -> Int {
+  hull = seen[0].fleet.hulls[name]
+  is_no_slower = hull.pace().strokes >= seen[0].fleet.hulls[front].pace().strokes
+  trip = seen[1..].map(town => Int(town.fleet.hulls[front].square))
+  for turn, ahead in trip {
+    (from, after) = (seen[turn].fleet.hulls[name].square, seen[turn + 1])
+    nearest = audit.moves_toward(hull, from, ahead)[0]
+    should_hold = is_no_slower and audit.can_stay_alongside(hull, from, trip[turn..])
+    if should_hold { expect seen[seen.size - 1].helms.get(name) == :tied(front) }
+
+    if nearest == ahead or not should_hold { expect after.fleet.hulls[name].square == nearest }
+    if not after.helms.has(name) { return turn + 1 }
+  }
+
+  trip.size
+}
+
+test "a tow that's no slower keeps its rope if any way of paddling would, all down the line" {
+  set_time_limit(120s)
+  for seed in 0..4000 {
+    var rng = random.new(seed)
+    var town = random_line(edit rng)
+    var seen: List<Town> = [town]
+    while seen.size == 1 or town.helms.has("ann") {
+      var unheard = News {}
+      advance(edit town, edit unheard)
+      seen.push(town)
+    }
+
+    turns_in_tow = judge_tow(seen, "bob", "ann")
+    _ = judge_tow(seen[..turns_in_tow + 1], "cy", "bob")
+  }
 }
