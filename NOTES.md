@@ -58,6 +58,10 @@
 - A towed canoe ends the turn on the square of the canoe that it's tied to. If its own strokes couldn't
   take it there, it gets as near as they could, and its rope holds only if the two still touch. Of two
   squares that are as near, it takes the one to the north, or else to the west.
+- A tow with at least as many strokes as the canoe that it's tied to looks ahead. If some way of paddling
+  would keep the two touching for the rest of that canoe's trip, it takes the nearest square on such a
+  way. It doesn't foresee a command, a trade or a meeting that would change the trip, or allow for the
+  tows behind it.
 - A towed trader sets off for their own meeting on the turn when the tow would make them late, and takes
   along those who are tied to them. A canoe at a meeting that has begun neither tows nor is towed.
 - Being towed isn't paddling, so a towed trader's call still draws customers.

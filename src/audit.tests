@@ -211,36 +211,51 @@ pub fn can_stay_alongside(hull: Hull, from: Int, ahead: [Int]) -> Bool {
   not places.is_empty()
 }
 
-// Where a trader who paddles or is towed ends this turn.
-fn destination(town: Town, name: Str) -> Int? {
+// Where a trader who paddles or is towed ends each turn from now on, if nothing changes the trip.
+fn trip_of(town: Town, name: Str) -> List<Int> {
   hull = town.fleet.hulls[name]
   if hull.kind is not :trader or hull.diary.any(booked => booked.start <= town.fleet.now) {
-    return none
+    return []
   }
 
   helm = summons(town, name).map(next => Helm.paddling(next.square)) else town.helms.get(name)
-  if helm is some(:paddling(goal)) { return routes.toward(pace_of(hull), hull.square, goal) }
-  towed_to(town, name)
-}
+  if helm is not some(:paddling(goal)) { return towed_trip(town, name) }
 
-// Where a tow takes a hull: as near to the canoe in front as its own strokes could.
-pub fn towed_to(town: Town, name: Str) -> Int? {
-  hull = town.fleet.hulls[name]
-  :tied(front) = try town.helms.get(name) else return none
-  if hull.kind is not :trader { return none }
-
-  goal = try destination(town, front)
-  for gap in 0..198 {
-    for square in 0..198 {
-      if squares_apart(square, goal) == gap
-          and routes.turns(pace_of(hull), hull.square, square) <= 1 {
-        return square
-      }
-    }
+  var trip = List<Int>()
+  while trip.last() != goal {
+    trip.push(routes.toward(pace_of(hull), trip.last() else hull.square, goal))
   }
 
-  panic("a canoe can stay where it is")
+  trip
 }
+
+// In each turn a tow gets as near to the canoe in front as its own strokes could. But one that's no
+// slower passes over any square from which it would lose its rope, if there's one where it
+// wouldn't.
+fn towed_trip(town: Town, name: Str) -> List<Int> {
+  hull = town.fleet.hulls[name]
+  :tied(front) = (town.helms.get(name) else return []) else return []
+  if hull.kind is not :trader { return [] }
+
+  is_no_slower = pace_of(hull).strokes >= pace_of(town.fleet.hulls[front]).strokes
+  ahead = trip_of(town, front)
+  var trip = List<Int>()
+  for turn, goal in ahead {
+    moves = moves_toward(hull, trip.last() else hull.square, goal)
+    square = moves.first_where(move => {
+      is_no_slower
+        and squares_apart(move, goal) <= 1
+        and can_stay_alongside(hull, move, ahead[turn + 1..])
+    }) else moves[0]
+
+    trip.push(square)
+    if squares_apart(square, goal) > 1 { break }
+  }
+
+  trip
+}
+
+pub fn towed_to(town: Town, name: Str) -> Int? { towed_trip(town, name).first() }
 
 // The appointment that a hull would be late for, or would leave, if it followed its helm this turn.
 fn pressing_appointment(town: Town, name: Str) -> Appointment? {

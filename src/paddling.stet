@@ -5,6 +5,7 @@ import ./news { News }
 import ./rafts
 import ./refusal { Refusal }
 import ./routes
+import ./towing
 import ./town { Town }
 
 // Where a canoe should stop to visit a square: on it if it's water, or on a landing's nearest side.
@@ -56,25 +57,30 @@ fn plan_turn(town: Town) -> Map<Text, Square> {
   var wishes = Map<Text, Square>()
   for name, _ in town.fleet.hulls { wishes[name] = next_square(town, name) }
 
-  var under_way = Map<Text, Square>()  // Where each trader who paddles or is towed ends the turn.
+  fronts = rafts.fronts(town)
+  var trips = Map<Text, List<Square>>()  // Of the traders under way, for any tows to follow.
   for name in rafts.traders_from_the_front(town) {
     invariant is_fair_plan(town, wishes)
-    invariant every front, _ in under_way { town.is_trader(front) }
+    invariant every front, _ in trips { town.is_trader(front) }
 
     hull = town.fleet.hulls[name]
     if hull.is_at_meeting(town.fleet.now) { continue }
 
     helm = town.helms.get(name)
-    tow = if helm is some(:tied(front)) { copy under_way.get(front) } else { none }
+    if helm is some(:tied(front)) and trips.get(front) is some(ahead) {
+      trip = towing.follow(hull, town.fleet.hulls[front], ahead)
 
-    // Even in tow, a canoe goes no farther than it could paddle.
-    if tow is some(goal) {
-      wishes[name] = routes.nearest_in_reach(hull.pace(), hull.square, goal)
+      // Whatever the plan, a tow goes no farther than it could paddle.
+      wishes[name] = routes.nearest_in_reach(hull.pace(), hull.square, trip[0])
+      trips[name] = trip
     }
 
-    square = hull.square_after_turn(town.fleet.now, wishes[name])
-    sets_off = square != wishes[name]
-    if helm is some(:paddling(_)) or tow is not none or sets_off { under_way[name] = square }
+    if not fronts.has(name) { continue }
+    if hull.square_after_turn(town.fleet.now, wishes[name]) != wishes[name] {
+      trips[name] = routes.trip(hull.pace(), hull.square, hull.diary[0].square)
+    } else if helm is some(:paddling(goal)) {
+      trips[name] = routes.trip(hull.pace(), hull.square, goal)
+    }
   }
 
   wishes

@@ -12,6 +12,11 @@ pub fn leader(town: Town, name: Str) -> Text {
   link
 }
 
+// The canoes that another is tied to.
+pub fn fronts(town: Town) -> Set<Text> {
+  Set.of(town.helms.filter_map((_, helm) => if helm is :tied(front) { Text(front) } else { none }))
+}
+
 // Every trader, each one after any trader that they're tied to.
 pub fn traders_from_the_front(town: Town) -> List<Text> {
   claim every name in result { town.is_trader(name) }

@@ -125,6 +125,16 @@ pub fn toward(pace: Pace, from: Square, to: Square) -> Square {
     else panic("all of the water is connected")
 }
 
+// Where a canoe is after each turn on that route. Staying put counts as one turn.
+pub fn trip(pace: Pace, from: Square, to: Square) -> List<Square> {
+  var squares = List<Square>(), here = from
+  loop {
+    here = toward(pace, here, to)
+    squares.push(here)
+    if here == to { return squares }
+  }
+}
+
 // The square that one turn can reach that's nearest to `to`, and of those the first on the map.
 pub fn nearest_in_reach(pace: Pace, from: Square, to: Square) -> Square {
   claim can_paddle(from, result, pace.strokes)
