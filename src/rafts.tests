@@ -1,4 +1,4 @@
-import ./helpers { heard_by, play, say, square_of, town_of }
+import ./helpers { heard_by, new_town, play, play_until, say, square_of, town_of }
 
 test "a trade across the current is finished only if the canoes are tied" {
   var town = town_of([("ann", "E2", 9), ("bob", "E3", 0), ("cy", "E4", 0)])
@@ -21,6 +21,22 @@ test "a leader in still water holds its raft against the current, until it untie
   say(edit town, ["ann: untie"])
   _ = play(edit town, 1)
   expect square_of(town, "bob") == "F3"
+}
+
+test "a tied canoe doesn't drift while the head of its raft paddles through the current" {
+  var town = new_town(["ann", "bob", "cy", "di"])
+  say(edit town, ["ann: go g2", "bob: go g2", "di: go g2", "cy: go h2"])
+  _ = play_until(edit town, "6:05")
+  say(edit town, ["bob: meet di", "di: accept bob", "cy: tie bob"])
+  _ = play_until(edit town, "6:35")
+  say(edit town, ["ann: go g3"])
+  _ = play_until(edit town, "6:40")
+  say(edit town, ["bob: tie ann", "ann: go c2"])
+  for _ in 0..2 {
+    _ = play(edit town, 1)
+    expect square_of(town, "bob") == "G2" and square_of(town, "cy") == "H2"
+    expect town.helms.get("cy") == :tied("bob")
+  }
 }
 
 test "a canoe that would run aground is left behind" {
