@@ -164,7 +164,8 @@ pub fn audit_calls(opening: Town, trades: [Trade]) {
   }
 }
 
-// Where the current takes a hull that isn't paddling.
+// Where the current takes a hull that isn't paddling. It moves a raft only if it moves its head, who
+// has to be neither paddling nor setting off for a meeting.
 fn drifted(town: Town, name: Str) -> Int {
   var leader: Text = name
   for _ in 0..town.helms.size {
@@ -174,6 +175,8 @@ fn drifted(town: Town, name: Str) -> Int {
 
   expect town.helms.get(leader) is not some(:tied(_))
   square = town.fleet.hulls[name].square
+  if town.helms.has(leader) or summons(town, leader) is not none { return square }
+
   next = square + match lake.symbol(town.fleet.hulls[leader].square) {
     '>' => 1
     '<' => -1
