@@ -50,7 +50,8 @@
 
 - Entering a square takes 2 strokes, or 1 with the current, or 3 against it or into hyacinth.
 - A resting canoe in the current drifts a square a turn. A raft drifts as the canoe that's tied to
-  nobody does, so tying up never drags the other canoe. A rope slips once its canoes stop touching.
+  nobody does, and not at all in a turn when that one paddles, so tying up never drags the other canoe. A
+  rope slips once its canoes stop touching.
 
 **Towing**
 - A trader who paddles, by `go` or by setting off for a meeting, tows each trader who is tied to them, and

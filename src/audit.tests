@@ -164,8 +164,8 @@ pub fn audit_calls(opening: Town, trades: [Trade]) {
   }
 }
 
-// Where the current takes a hull that isn't paddling. It moves a raft only if it moves its head, who
-// has to be neither paddling nor setting off for a meeting.
+// Where the current takes a hull that isn't paddling. It moves a raft only if it moves its head,
+// who has to be neither paddling nor setting off for a meeting.
 fn drifted(town: Town, name: Str) -> Int {
   var leader: Text = name
   for _ in 0..town.helms.size {

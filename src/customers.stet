@@ -135,6 +135,8 @@ fn approach(edit town: Town, edit news: News, want: Offer, seller: Str) {
   if canoe.touches(town.fleet.hulls[nearest]) {
     rafts.make_fast(edit town, edit news, want.owner, nearest)
   } else {
+    // They get under way before they aim, since that stops the drift of any canoes tied to theirs.
+    town.helms[want.owner] = :paddling(canoe.square)
     town.helms[want.owner] =
       :paddling(paddling.nearest_side(canoe, paddling.next_square(town, nearest)))
   }

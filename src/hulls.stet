@@ -110,6 +110,11 @@ pub fn Hull.square_after_turn(self, now: Turn, wish: Square) -> Square {
   routes.toward(@pace(), @square, next.square)
 }
 
+// Whether an appointment would overrule this wish.
+pub fn Hull.is_turned_from(self, now: Turn, wish: Square) -> Bool {
+  now < clock.dusk and @square_after_turn(now, wish) != wish
+}
+
 pub fn Hull.take_turn(edit self, now: Turn, wish: Square) {
   require now < clock.dusk, @is_on_time(now)
   proved require @can_move_to(wish)

@@ -1,6 +1,6 @@
 // Steers each canoe, tows it, or leaves it to the current.
 import ./hulls { Hull }
-import ./lake { Square }
+import ./lake { Direction, Square }
 import ./news { News }
 import ./rafts
 import ./refusal { Refusal }
@@ -41,13 +41,22 @@ pub fn next_square(town: Town, name: Str) -> Square {
     return routes.toward(hull.pace(), hull.square, goal)
   }
 
-  leader = town.fleet.hulls[rafts.leader(town, name)]
-  :current(flow) = lake.terrain(leader.square) else return hull.square
-  if lake.neighbor(hull.square, flow) is some(next) and lake.is_water(next) {
-    next
-  } else {
-    hull.square
+  leader = rafts.leader(town, name)
+  head = town.fleet.hulls[leader]
+  :current(flow) = lake.terrain(head.square) else return hull.square
+
+  // A raft doesn't drift while its head paddles, by its helm or to set off for a meeting.
+  if leader != name
+      and (town.helms.has(leader)
+        or head.is_turned_from(town.fleet.now, drift(head.square, flow))) {
+    return hull.square
   }
+
+  drift(hull.square, flow)
+}
+
+fn drift(square: Square, flow: Direction) -> Square {
+  if lake.neighbor(square, flow) is some(next) and lake.is_water(next) { next } else { square }
 }
 
 // Where each hull would be after this turn, tows included, unless its own appointment overrules it.
@@ -76,7 +85,7 @@ fn plan_turn(town: Town) -> Map<Text, Square> {
     }
 
     if not fronts.has(name) { continue }
-    if hull.square_after_turn(town.fleet.now, wishes[name]) != wishes[name] {
+    if hull.is_turned_from(town.fleet.now, wishes[name]) {
       trips[name] = routes.trip(hull.pace(), hull.square, hull.diary[0].square)
     } else if helm is some(:paddling(goal)) {
       trips[name] = routes.trip(hull.pace(), hull.square, goal)
