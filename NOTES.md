@@ -1,12 +1,7 @@
 # Notes
 
 ## Open questions
-- Should a tow take a canoe faster than it could paddle? The towing ticket has a towed canoe end every
-  turn on the square of the one in front, who is never slowed. For a slower canoe, or one that starts a
-  square behind, that can break rule 8, which the ticket doesn't name. So rule 8 stands, and such a canoe
-  falls behind and may lose its rope. For a skiff to tow a laden barge, rule 8 needs an exception.
-- Should a tow take a trader away from a meeting? The ticket lets a towed trader leave only by `go` or
-  `untie`, and doesn't name rule 4. So rule 4 stands, and they also leave when a meeting needs them.
+None.
 
 ## Rules that must always hold
 1. Goods pass only along an unbroken chain of touching boats or landings.
