@@ -1,7 +1,9 @@
 # Notes
 
 ## Open questions
-None.
+- Does rule 15 cover a call to buy? The ticket's cases are all calls to sell. It's taken to, for the same
+  good, so my call for fish leaves my last room to my bargain for fish. A call for another good can still
+  take that room, if the bargain's baskets came aboard only in that turn.
 
 ## Rules that must always hold
 1. Goods pass only along an unbroken chain of touching boats or landings.

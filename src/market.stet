@@ -134,7 +134,7 @@ fn priority(offer: Offer, is_private_round: Bool) -> (Bool, Int, Bool) {
 }
 
 // The stalls `ahead` have been served already. But a sale can let one of those sellers deliver
-// after all, and he's served again before a basket goes to a sale that he's a rival of.
+// after all. If he's then a rival to this stall's next sale, he's served again before it.
 fn serve_stall(
   edit town: Town,
   edit news: News,
@@ -157,6 +157,7 @@ fn serve_stall(
       trade_count = news.trades.size
       rival = serve_bid(edit town, edit news, stall, bid, ahead, reach, edit allowances)
       if rival is some(first) {
+        // A private bargain brings only other private ones along, and those head the queue.
         queue = if first.is_private { ahead[..ahead.count(it => it.is_private)] } else { ahead }
 
         // allow(deep-input): it goes no deeper than the queue is long, and offers have a quota.
@@ -236,9 +237,9 @@ fn sale_between(town: Town, ask: Int, bid: Int) -> Sale? {
 // A sale by a stall ahead, which goes first if it can be made after all.
 data Rival { sale: Sale, is_private: Bool }
 
-// What the stalls ahead still offer that goes before this sale, best first. A trader who sells
-// keeps their private bargains first, unless this is one that they offered by name. A trader who
-// called out to buy does too, and then takes any better seller.
+// What the stalls ahead still offer that goes before this sale, best first. That's the seller's own
+// private bargains, unless this is one in which he names the buyer. For a trader who called out to
+// buy, it's also her own private bargains and any better seller.
 fn rivals_of(town: Town, stall: Stall, bid: Int, ahead: [Stall], allowances: [Int]) -> List<Rival> {
   (offer, want) = (town.offers[stall.ask], town.offers[bid])
   seller_yields = town.is_trader(offer.owner) and (offer.partner is none or not stall.is_private)

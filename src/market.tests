@@ -342,8 +342,8 @@ test "a caller gets only what a bargain leaves, of fish that the seller buys in 
   say(edit town, ["ann: buy 3 fish from acadja", "cy: buy 3 fish at 20"])
   news = play_until(edit town, "7:15")
   expect purchases(news, "codjo") == ["You buy 2 fish from ann for 36 cowries."]
-  expect purchases(news, "cy").filter(text => text.contains("from ann"))
-    == ["You buy 1 fish from ann for 8 cowries."]
+  expect purchases(news, "cy")
+    == ["You buy 1 fish from ann for 8 cowries.", "You buy 2 fish from acadja for 18 cowries."]
 }
 
 test "a bargain goes before a call that another buyer took up by name" {
