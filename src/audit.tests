@@ -1,5 +1,6 @@
-// Makes up commands, and audits what comes of them against NOTES.md. The audit has its own weights
-// and its own idea of touching, and works out for itself what each turn has to report.
+// Makes up commands, and audits what comes of them against README.md and NOTES.md. The audit has
+// its own weights and its own idea of touching, and works out for itself what each turn has to
+// report.
 import random { Rng }
 import ./appointments { Appointment }
 import ./canoes { Model }

@@ -48,7 +48,7 @@ test "a meeting that's put off is still where there's least paddling" {
 // ## A slow model
 //
 // The claims share `can_meet` with the code, so they can't tell if it turns down a meeting that
-// would do. This is written from NOTES.md, and shares only the chart of travel times.
+// would do. This is written from README.md and NOTES.md, and shares only the chart of travel times.
 
 // Follows the canoe's day in order: first with its present load, and then with a full one.
 fn can_keep_all(hull: Hull, now: Int, plans: [Appointment]) -> Bool {
