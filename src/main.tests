@@ -579,3 +579,135 @@ test "an address gets two hundred tries at joining" {
     expect replies.ends_with("from your address. Try again later.\n")
   })
 }
+
+// ## What players see, word for word
+
+// Joins these traders at 06:00, on a lake whose turns are long enough for all that they type.
+fn with_traders(names: [Text], scenario: fn()) {
+  scenarios.run(main, settings: ["--listen", "127.0.0.1:8090", "--turn", "1m"], () => {
+    for name in names { _ = join(name) }
+    for name in names { _ = receive(name) }
+    scenario()
+  })
+}
+
+fn wait_turns(turns: Int) { wait(1m * turns) }
+
+// The lines that answer a command, without any news.
+fn answer(name: Str, line: Str) -> Text {
+  send(name, line).lines().filter(it => not it.starts_with("* ")).join("\n")
+}
+
+// README.md walks a newcomer through this.
+test "a first sale goes as the README shows" {
+  with_traders(["ann"], () => {
+    expect answer("ann", "buy 6 fish from acadja")
+      == "You offer to buy 6 fish from acadja at 9. To get alongside, type `go acadja`."
+    expect answer("ann", "go acadja") == "You paddle for C2, 10 minutes away."
+    wait_turns(3)
+    expect receive("ann").ends_with("* 06:15 You buy 3 fish from acadja for 27 cowries.\n")
+    expect answer("ann", "look").contains("carry 6 fish")
+    expect answer("ann", "offers fish")
+      .lines()
+      .any(row => row.starts_with("  codjo ") and row.ends_with("25 min away, until 10:05"))
+
+    expect answer("ann", "sell 2 fish to codjo")
+      == "You offer to sell 2 fish to codjo at 18. To get alongside, type `meet codjo`."
+    expect answer("ann", "meet codjo") == "You ask codjo to meet at B3 at 06:25."
+    wait_turns(3)
+    heard = receive("ann").lines().map(line => Text(line))
+    expect heard.has("* 06:25 You sell 2 fish to codjo for 36 cowries.")
+    expect heard.has("* 06:30 Your meeting with codjo is over.")
+    expect answer("ann", "report")
+      .starts_with("Report for day 1: 8 baskets sold for 90 cowries. Best gains: ann -18.\n")
+  })
+}
+
+test "a call and a private offer are each announced, and withdrawals are counted" {
+  with_traders(["ann", "bob"], () => {
+    _ = send("ann", "buy 2 fish at 3\nsell 1 fish to bob at 7\nbuy 1 meal at 4")
+    expect receive("bob").lines()[..2] == [
+      `* 06:00 ann calls from I2: "I buy 2 fish at 3!"`,
+      "* 06:00 ann offers to sell 1 fish to bob at 7.",
+    ]
+
+    expect answer("ann", "withdraw fish") == "You withdraw 2 offers."
+    expect answer("ann", "withdraw") == "You withdraw 1 offer."
+    expect answer("ann", "withdraw") == "You withdraw 0 offers."
+  })
+}
+
+test "look shows a raft, a proposal from each side, a course and a drift" {
+  with_traders(["ann", "bob", "cy"], () => {
+    _ = send("bob", "tie to ann")
+    _ = send("ann", "meet cy after 9:00")
+    expect answer("ann", "look")
+      .ends_with("\nIn your raft: bob.\nYou've asked cy to meet at I2 at 09:00.")
+    expect answer("cy", "look").ends_with("\nann has asked you to meet at I2 at 09:00.")
+
+    _ = send("cy", "go i3")
+    expect answer("cy", "look").starts_with("Day 1, 06:00. You're at I2, paddling for I3.\n")
+    wait_turns(1)
+    expect answer("cy", "look").starts_with("Day 1, 06:05. You're at I3, drifting.\n")
+  })
+}
+
+test "a refusal says what's wrong" {
+  with_traders(["ann", "bob"], () => {
+    expect answer("ann", "go a1") == "! A1 is all reeds."
+    expect answer("ann", "untie") == "! You aren't in a raft."
+    expect answer("ann", "tie acadja") == "! You can only tie up to another canoe."
+    expect answer("ann", "report 2") == "! There are reports from day 1 to day 1."
+    expect answer("ann", "buy 1 meal from acadja")
+      == "! acadja has made no such offer. See `offers meals`."
+    expect answer("ann", "meet bob after 17:35")
+      == "! There's no time left today when you and bob could both get to one place."
+
+    wait_turns(1)
+    expect answer("ann", "meet codjo after 10:10")
+      == "! codjo heads home at 10:05, before you could meet."
+  })
+}
+
+fn hold_ups(name: Str) -> List<Text> {
+  receive(name).lines().filter(line => line.contains("held up")).map(line => Text(line))
+}
+
+test "both parties are told what holds up their bargain, and only once" {
+  with_traders(["ann", "bob"], () => {
+    _ = send("ann", "sell 2 fish to bob at 5")
+    _ = send("bob", "buy 2 fish from ann at 5")
+    wait_turns(4)
+    expect hold_ups("ann")
+      == ["* 06:05 Your offer to sell 2 fish to bob at 5 is held up: ann has no fish aboard."]
+    expect hold_ups("bob")
+      == ["* 06:05 Your offer to buy 2 fish from ann at 5 is held up: ann has no fish aboard."]
+    expect answer("ann", "look").starts_with("Day 1, 06:20.")
+  })
+}
+
+test "a buyer is told when a basket's weight would make her late, and she's on time" {
+  with_traders(["ann"], () => {
+    _ = send("ann", "buy 3 fish from acadja\ngo c2")
+    wait_turns(2)
+    expect answer("ann", "meet codjo") == "You ask codjo to meet at A3 at 06:20."
+    _ = send("ann", "buy 3 fish from acadja")
+    wait_turns(2)
+    reason = "the weight would make ann late for a meeting"
+    expect hold_ups("ann")
+      == ["* 06:15 Your offer to buy 3 fish from acadja at 9 is held up: {reason}."]
+    expect answer("ann", "look").starts_with("Day 1, 06:20. You're at A3,")
+  })
+}
+
+test "a report ranks just three traders" {
+  names: List<Text> = ["ann", "bob", "cy", "di"]
+  with_traders(names, () => {
+    for i, name in names { _ = send(name, "buy {i + 1} fish from acadja\ngo c2") }
+    wait_turns(4)
+    expect answer("ann", "report").lines()[..2] == [
+      "Report for day 1: 10 baskets sold for 90 cowries. Best gains: ann -9, bob -18, cy -27.",
+      "Trades: 4",
+    ]
+  })
+}
