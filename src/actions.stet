@@ -124,7 +124,7 @@ fn make_offer(edit town: Town, edit news: News, owner: Str, order: Order) -> Tex
     }
   }
 
-  market.call(edit town, edit news, offer)
+  market.place_offer(edit town, edit news, offer)
   "You offer to {offer.terms()}.{advice_on(town, offer)}"
 }
 

@@ -3,11 +3,11 @@ import random
 import ./clock
 import ./customers
 import ./landings
-import ./market
 import ./meetings
 import ./news { News }
 import ./paddling
 import ./town { Town }
+import ./trading
 
 pub fn found_town() -> Town {
   claim result.can_keep_proposals()
@@ -38,7 +38,7 @@ pub fn play_turn(edit town: Town, edit news: News) {
 
   paddling.advance(edit town, edit news)
   customers.act(edit town, edit news)
-  market.trade(edit town, edit news)
+  trading.trade(edit town, edit news)
   meetings.review(edit town, edit news)
   town.drop_stale_proposals(edit news)
   if town.fleet.now == clock.dusk { end_day(edit town, edit news) }

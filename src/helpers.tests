@@ -79,6 +79,10 @@ pub fn play_until(edit town: Town, time: Str) -> News {
 
 pub fn square_of(town: Town, name: Str) -> Text { lake.label(town.fleet.hulls[name].square) }
 
+pub fn terms_of(town: Town, name: Str) -> List<Text> {
+  town.offers.filter(offer => offer.owner == name).map(offer => offer.terms())
+}
+
 pub fn heard_by(news: News, name: Str) -> List<Text> {
   news.notices.filter(notice => notice.is_for(name)).map(notice => notice.text)
 }

@@ -12,16 +12,17 @@ import ./customers
 import ./days
 import ./fleet { Fleet }
 import ./landings
-import ./market
 import ./meetings
 import ./presence { Connections, Player, Presence }
 import ./state { database, State }
 import ./talk
 import ./ticker
+import ./trading
 import ./yard
 
-// No code gets round the market's claims, or drops an appointment without calling its meeting off.
-claim never uses Fleet.pass_basket except [market.trade]
+// No code gets round the claims on trading, or drops an appointment without calling its meeting
+// off.
+claim never uses Fleet.pass_basket except [trading.trade]
 claim never uses Fleet.release except [meetings.call_off]
 
 // Time passes only in a turn, and a canoe is booked only by accepting a meeting.
