@@ -68,11 +68,10 @@
   customer or a landing. Among those, an offer that names its partner goes before one that doesn't.
   Otherwise the cheapest seller serves the highest bidder. At one price, an offer that names its partner
   goes first, and then the older.
-- A sale that can't be made when its place comes holds up nobody. It waits for the next turn, unless it
-  becomes possible and rule 9 or 15 puts it ahead of a later basket. Its seller is then served again at
-  once, in the usual order: for his private bargains in that good if this is one, and otherwise for all
-  of his buyers of it. For rule 15, an offer to sell by name to a trader who only called out counts as a
-  call.
+- A sale that can't be made when its place comes holds up nobody, and waits for the next turn. But for
+  rules 9 and 15, the earlier sales are tried afresh at each basket, and rule 15 also covers a sale by name
+  to a trader who only called out. If one can now be made, its seller is served again at once, in the usual
+  order: for his private bargains in that good if this is one, and otherwise for all of his buyers of it.
 - Any touching hull with room hands a basket on, tied or not, and isn't asked or paid.
 - With another trader you have to name a price. With anyone else, leaving it out takes up their offer.
 - Landings and customers trade only with traders. Landings want more on a day that dawns with more

@@ -1,10 +1,11 @@
-// Runs a turn's trading: offers that agree trade whenever a chain of hulls joins their owners.
+// Runs a turn's trading: offers that agree trade whenever a chain of hulls joins their owners. The
+// order in which they're served comes from precedence.stet.
 import ./chains { Reach }
 import ./fleet { Fleet, Hitch, Sale }
-import ./goods { Good }
 import ./ledger
 import ./news { News, Trade }
 import ./offers { Offer }
+import ./precedence { Deal, Queue, Rival }
 import ./town { Town }
 
 pub fn trade(edit town: Town, edit news: News) {
@@ -22,12 +23,11 @@ pub fn trade(edit town: Town, edit news: News) {
 fn fill_offers(edit town: Town, edit news: News) {
   claim is_fair(old town, town, old news.trades, news.trades)
 
-  queue = line_up(town)
-  var allowances = town.offers.map(offer => town.fleet.hulls[offer.owner].model.baskets_per_turn)
-  for at, stall in queue {
+  var queue = precedence.line_up(town)
+  for place in 0..queue.stalls.size {
     invariant is_fair(old town, town, old news.trades, news.trades)
 
-    serve_stall(edit town, edit news, stall, queue[..at], edit allowances)
+    serve_stall(edit town, edit news, edit queue, place)
   }
 }
 
@@ -43,61 +43,17 @@ spec fn is_fair(before: Town, after: Town, earlier: [Trade], later: [Trade]) -> 
     }
 }
 
-// An offer to sell, and the offers to buy that it serves, in order. Each is a position in the
-// town's offers.
-data Stall { ask: Int, bids: List<Int>, is_private: Bool }
-
-// Private bargains go first. Then the cheapest seller serves the highest bidder, oldest first.
-fn line_up(town: Town) -> List<Stall> {
-  var queue = List<Stall>()
-  for is_private_round in [true, false] {
-    positions = List
-      .filled_by(town.offers.size, at => at)
-      .sorted_by(at => priority(town.offers[at], is_private_round))
-    bids = positions.filter(at => town.offers[at].side is :buy)
-    for ask in positions.filter(at => town.offers[at].side is :sell) {
-      suitors = bids.filter(bid => {
-        offers.agreed_price(town.offers[ask], town.offers[bid]) is not none
-          and is_private(town, town.offers[ask], town.offers[bid]) == is_private_round
-      })
-
-      if not suitors.is_empty() {
-        queue.push(Stall { ask, bids: suitors, is_private: is_private_round })
-      }
-    }
-  }
-
-  queue
-}
-
-// A trader has a private bargain only with a seller whom they name. Other buyers can't name anyone,
-// so it's enough for the seller to name them.
-fn is_private(town: Town, ask: Offer, bid: Offer) -> Bool {
-  bid.partner is not none or (ask.partner is not none and not town.is_trader(bid.owner))
-}
-
-// Naming a partner beats a better price among private bargains. Otherwise it only breaks a tie.
-fn priority(offer: Offer, is_private_round: Bool) -> (Bool, Int, Bool) {
-  names_nobody = offer.partner is none
-  price_rank = if offer.side is :sell { offer.price } else { -offer.price }
-  (is_private_round and names_nobody, price_rank, names_nobody)
-}
-
-// The stalls `ahead` have been served already. But a sale can let one of those sellers deliver
-// after all. If he's then a rival to this stall's next sale, he's served again before it.
-fn serve_stall(
-  edit town: Town,
-  edit news: News,
-  stall: Stall,
-  ahead: [Stall],
-  edit allowances: [Int],
-) {
+// The stalls ahead of this place have been served already. But a sale can let one of those sellers
+// deliver after all. If he's then a rival to this stall's next sale, he's served again before it.
+fn serve_stall(edit town: Town, edit news: News, edit queue: Queue, place: Int) {
   claim is_fair(old town, town, old news.trades, news.trades)
-  decreases 2 * ahead.size + 1
 
-  Offer { owner: seller, good, .. } = copy town.offers[stall.ask]
+  // Only stalls that are ahead of this one are served again, so the recursion ends.
+  decreases place
+
+  Offer { owner: seller, good, .. } = copy town.offers[queue.stalls[place].ask]
   var reach = chains.reach(town.fleet, seller, good)
-  for bid in stall.bids {
+  for bid in copy queue.stalls[place].bids {
     invariant is_fair(old town, town, old news.trades, news.trades)
 
     // This ends, because a rival who is served again sells at least one basket.
@@ -105,13 +61,16 @@ fn serve_stall(
       invariant is_fair(old town, town, old news.trades, news.trades)
 
       trade_count = news.trades.size
-      rival = serve_bid(edit town, edit news, stall, bid, ahead, reach, edit allowances)
+      rival = serve_deal(edit town, edit news, edit queue, queue.deal(place, bid), reach)
       if rival is some(first) {
-        // A private bargain brings only other private ones along, and those head the queue.
-        queue = if first.is_private { ahead[..ahead.count(it => it.is_private)] } else { ahead }
+        for earlier in 0..place {
+          invariant is_fair(old town, town, old news.trades, news.trades)
 
-        // allow(deep-input): it goes no deeper than the queue is long, and offers have a quota.
-        serve_again(edit town, edit news, first.sale.seller, good, queue, edit allowances)
+          if first.brings_along(town, queue.stalls[earlier]) {
+            // allow(deep-input): it goes no deeper than the queue is long, and offers have a quota.
+            serve_stall(edit town, edit news, edit queue, earlier)
+          }
+        }
       }
 
       // A buyer may now be too full to hand a basket on.
@@ -121,98 +80,74 @@ fn serve_stall(
   }
 }
 
-// Serves all of a seller's buyers of a good in their order, so that none of them jumps the queue.
-fn serve_again(
-  edit town: Town,
-  edit news: News,
-  seller: Str,
-  good: Good,
-  queue: [Stall],
-  edit allowances: [Int],
-) {
-  claim is_fair(old town, town, old news.trades, news.trades)
-  decreases 2 * queue.size
-
-  for at, stall in queue {
-    invariant is_fair(old town, town, old news.trades, news.trades)
-
-    if town.offers[stall.ask].owner == seller and town.offers[stall.ask].good == good {
-      serve_stall(edit town, edit news, stall, queue[..at], edit allowances)
-    }
-  }
-}
-
 // Sells what it can. If it stops because a rival could deliver the next basket, it returns him.
-fn serve_bid(
+fn serve_deal(
   edit town: Town,
   edit news: News,
-  stall: Stall,
-  bid: Int,
-  ahead: [Stall],
-  reach: Reach,
-  edit allowances: [Int],
+  edit queue: Queue,
+  deal: Deal,
+  from_seller: Reach,
 ) -> Rival? {
   claim is_fair(old town, town, old news.trades, news.trades)
 
-  ask = stall.ask
-  sale = try sale_between(town, ask, bid)
-  chain = try reach.chain_to(sale.buyer)
-
-  due = min(allowances[bid], min(town.offers[ask].baskets, town.offers[bid].baskets))
+  due = queue.baskets_due(town, deal)
   if due == 0 { return none }
+
+  sale = deal.sale(town)
+  chain = try from_seller.chain_to(sale.buyer)
   if town.fleet.hitch(sale, chain) is some(hitch) {
-    warn(edit town.offers[ask], edit news, sale, hitch)
-    warn(edit town.offers[bid], edit news, sale, hitch)
+    warn(edit town.offers[deal.ask], edit news, sale, hitch)
+    warn(edit town.offers[deal.bid], edit news, sale, hitch)
     return none
   }
 
-  rivals = rivals_of(town, stall, bid, ahead, allowances)
-  (passed, rival) = hand_over(edit town.fleet, edit news, sale, chain, due, rivals, reach)
+  delivery = Delivery { sale, chain, due, rivals: queue.rivals(town, deal) }
+  (passed, rival) = hand_over(edit town.fleet, edit news, delivery, from_seller)
   if passed > 0 {
-    fill(edit town.offers[ask], passed)
-    fill(edit town.offers[bid], passed)
-    allowances[bid] -= passed
+    fill(edit town.offers[deal.ask], passed)
+    fill(edit town.offers[deal.bid], passed)
+    queue.use_allowance(deal, passed)
   }
 
   rival
 }
 
-fn sale_between(town: Town, ask: Int, bid: Int) -> Sale? {
-  price = try offers.agreed_price(town.offers[ask], town.offers[bid])
-  (seller, buyer) = (town.offers[ask].owner, town.offers[bid].owner)
-  if not (town.is_trader(seller) or town.is_trader(buyer)) { return none }
-  Sale { seller, buyer, good: town.offers[ask].good, price }
-}
+// The baskets that are due to go along a chain, and the rivals that each of them gives way to.
+data Delivery { sale: Sale, chain: List<Text>, due: Int, rivals: List<Rival> }
 
-// A sale by a stall ahead, which goes first if it can be made after all.
-data Rival { sale: Sale, is_private: Bool }
-
-// What the stalls ahead still offer that goes before this sale, best first. That's the seller's own
-// private bargains, unless this is one in which he names the buyer. For a trader who called out to
-// buy, it's also her own private bargains and any better seller.
-fn rivals_of(town: Town, stall: Stall, bid: Int, ahead: [Stall], allowances: [Int]) -> List<Rival> {
-  (offer, want) = (town.offers[stall.ask], town.offers[bid])
-  seller_yields = town.is_trader(offer.owner) and (offer.partner is none or not stall.is_private)
-  buyer_yields = town.is_trader(want.owner) and want.partner is none
-
-  var rivals = List<Rival>()
-  for other in ahead {
-    theirs = town.offers[other.ask]
-    if theirs.good != offer.good or theirs.baskets == 0 { continue }
-
-    is_sellers = seller_yields and other.is_private and theirs.owner == offer.owner
-    for suitor in other.bids {
-      is_buyers = buyer_yields
-        and (suitor == bid or (other.is_private and town.offers[suitor].owner == want.owner))
-      if (is_sellers or is_buyers)
-          and min(allowances[suitor], town.offers[suitor].baskets) > 0
-          and sale_between(town, other.ask, suitor) is some(sale) {
-        rivals.push(Rival { sale, is_private: other.is_private })
-      }
+// Passes the baskets that are due, until there's a hitch or a rival could deliver the next. It
+// reports them, and returns how many there were and which rival it stopped for.
+fn hand_over(
+  edit fleet: Fleet,
+  edit news: News,
+  delivery: Delivery,
+  from_seller: Reach,
+) -> (Int, Rival?) {
+  require delivery.due > 0
+  claim 0 <= result.0 <= delivery.due
+  claim news.trades
+    == if result.0 == 0 {
+      old news.trades
+    } else {
+      old news.trades + [Trade { sale: delivery.sale, baskets: result.0 }]
     }
+
+  claim ledger.holdings_add_up(old fleet, fleet, old news.trades, news.trades)
+
+  Delivery { sale, chain, due, rivals } = delivery
+  var passed = 0, rival: Rival? = none
+  while passed < due and fleet.hitch(sale, chain) is none {
+    invariant 0 <= passed <= due
+    invariant ledger.holdings_add_up(old fleet, fleet, [], [Trade { sale, baskets: passed }])
+
+    rival = first_to_deliver(fleet, sale, rivals, from_seller)
+    if rival is not none { break }
+    fleet.pass_basket(sale, chain) catch _ { panic("there was no hitch") }
+    passed += 1
   }
 
-  rivals
+  if passed > 0 { news.add_trade(sale, passed, chain) }
+  (passed, rival)
 }
 
 // The first rival who could hand over a basket now. Each has this sale's seller or its buyer.
@@ -229,43 +164,6 @@ fn first_to_deliver(fleet: Fleet, sale: Sale, rivals: [Rival], from_seller: Reac
 
     found is some(chain) and fleet.hitch(rival.sale, chain) is none
   })
-}
-
-// Passes the baskets that are due, until there's a hitch or one of the `rivals` could deliver the
-// next. It reports them, and returns how many there were and which rival it stopped for.
-fn hand_over(
-  edit fleet: Fleet,
-  edit news: News,
-  sale: Sale,
-  chain: [Text],
-  due: Int,
-  rivals: [Rival],
-  from_seller: Reach,
-) -> (Int, Rival?) {
-  require due > 0
-  claim 0 <= result.0 <= due
-  claim news.trades
-    == if result.0 == 0 {
-      old news.trades
-    } else {
-      old news.trades + [Trade { sale, baskets: result.0 }]
-    }
-
-  claim ledger.holdings_add_up(old fleet, fleet, old news.trades, news.trades)
-
-  var passed = 0, rival: Rival? = none
-  while passed < due and fleet.hitch(sale, chain) is none {
-    invariant 0 <= passed <= due
-    invariant ledger.holdings_add_up(old fleet, fleet, [], [Trade { sale, baskets: passed }])
-
-    rival = first_to_deliver(fleet, sale, rivals, from_seller)
-    if rival is not none { break }
-    fleet.pass_basket(sale, chain) catch _ { panic("there was no hitch") }
-    passed += 1
-  }
-
-  if passed > 0 { news.add_trade(sale, passed, chain) }
-  (passed, rival)
 }
 
 fn fill(edit offer: Offer, baskets: Int) {
