@@ -110,9 +110,11 @@ pub fn Hull.square_after_turn(self, now: Turn, wish: Square) -> Square {
   routes.toward(@pace(), @square, next.square)
 }
 
-// Whether an appointment would overrule this wish.
-pub fn Hull.is_turned_from(self, now: Turn, wish: Square) -> Bool {
-  now < clock.dusk and @square_after_turn(now, wish) != wish
+// The appointment that the canoe has to set off for in this turn, in place of following `wish`. One
+// that has begun isn't a summons, since it only holds the canoe where it is.
+pub fn Hull.summons(self, now: Turn, wish: Square) -> Appointment? {
+  next = try @diary.first()
+  if now < next.start and @square_after_turn(now, wish) != wish { next } else { none }
 }
 
 pub fn Hull.take_turn(edit self, now: Turn, wish: Square) {

@@ -1,4 +1,5 @@
 // Steers each canoe, tows it, or leaves it to the current.
+import ./appointments { Appointment }
 import ./hulls { Hull }
 import ./lake { Direction, Square }
 import ./news { News }
@@ -48,7 +49,7 @@ pub fn next_square(town: Town, name: Str) -> Square {
   // A raft doesn't drift while its head paddles, by its helm or to set off for a meeting.
   if leader != name
       and (town.helms.has(leader)
-        or head.is_turned_from(town.fleet.now, drift(head.square, flow))) {
+        or head.summons(town.fleet.now, drift(head.square, flow)) is not none) {
     return hull.square
   }
 
@@ -85,14 +86,25 @@ fn plan_turn(town: Town) -> Map<Text, Square> {
     }
 
     if not fronts.has(name) { continue }
-    if hull.is_turned_from(town.fleet.now, wishes[name]) {
-      trips[name] = routes.trip(hull.pace(), hull.square, hull.diary[0].square)
+    if hull.summons(town.fleet.now, wishes[name]) is some(meeting) {
+      trips[name] = routes.trip(hull.pace(), hull.square, meeting.square)
     } else if helm is some(:paddling(goal)) {
       trips[name] = routes.trip(hull.pace(), hull.square, goal)
     }
   }
 
   wishes
+}
+
+// The canoes that have to give up their wishes in this turn, and the meetings that they set off
+// for.
+fn departures_for_meetings(town: Town, wishes: Map<Text, Square>) -> Map<Text, Appointment> {
+  var departures = Map<Text, Appointment>()
+  for name, hull in town.fleet.hulls {
+    if hull.summons(town.fleet.now, wishes[name]) is some(meeting) { departures[name] = meeting }
+  }
+
+  departures
 }
 
 // Moves every canoe, and the clock, on by one turn.
@@ -115,18 +127,14 @@ pub fn advance(edit town: Town, edit news: News) {
   }
 
   wishes = plan_turn(town)
-  before = town.fleet
+  departures = departures_for_meetings(town, wishes)
   town.fleet.advance(wishes)
   rafts.slip_stretched_ropes(edit town, edit news)
 
   for name, hull in town.fleet.hulls {
-    // A meeting that had begun only holds the canoe, which keeps its course for afterward.
-    was_overruled = hull.square != wishes[name]
-    if was_overruled
-        and before.hulls[name].diary.first() is some(next)
-        and before.now < next.start {
-      town.helms[name] = :paddling(next.square)
-      news.tell(name, "You set off for your meeting {next.label()}.")
+    if departures.get(name) is some(meeting) {
+      town.helms[name] = :paddling(meeting.square)
+      news.tell(name, "You set off for your meeting {meeting.label()}.")
     }
 
     if town.helms.get(name) == :paddling(hull.square) {
