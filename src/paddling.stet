@@ -1,7 +1,7 @@
 // Steers each canoe, tows it, or leaves it to the current.
 import ./appointments { Appointment }
 import ./hulls { Hull }
-import ./lake { Direction, Square }
+import ./lake { Square }
 import ./news { News }
 import ./rafts
 import ./refusal { Refusal }
@@ -39,25 +39,10 @@ pub fn next_square(town: Town, name: Str) -> Square {
 
   hull = town.fleet.hulls[name]
   if town.helms.get(name) is some(:paddling(goal)) {
-    return routes.toward(hull.pace(), hull.square, goal)
+    routes.toward(hull.pace(), hull.square, goal)
+  } else {
+    rafts.drifted(town, name)
   }
-
-  leader = rafts.leader(town, name)
-  head = town.fleet.hulls[leader]
-  :current(flow) = lake.terrain(head.square) else return hull.square
-
-  // A raft doesn't drift while its head paddles, by its helm or to set off for a meeting.
-  if leader != name
-      and (town.helms.has(leader)
-        or head.summons(town.fleet.now, drift(head.square, flow)) is not none) {
-    return hull.square
-  }
-
-  drift(hull.square, flow)
-}
-
-fn drift(square: Square, flow: Direction) -> Square {
-  if lake.neighbor(square, flow) is some(next) and lake.is_water(next) { next } else { square }
 }
 
 // Where each hull would be after this turn, tows included, unless its own appointment overrules it.

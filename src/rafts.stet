@@ -1,16 +1,22 @@
 // Each canoe has one rope, which it can tie to another. The ropes never make a loop, so a raft has
 // one canoe that's tied to nobody, and the rest drift as that one does unless they're in tow.
+import ./lake { Direction, Square }
 import ./news { News }
 import ./refusal { Refusal }
 import ./town { Town }
 
-// A canoe that isn't in a raft leads itself.
-pub fn leader(town: Town, name: Str) -> Text {
-  var link: Text = name
-  while town.helms.get(link) is some(:tied(next)) { link = next }
+// The canoe that this one is tied to, the one that that's tied to, and so on to the raft's leader.
+pub fn line_ahead(town: Town, name: Str) -> List<Str> {
+  claim if town.rope_of(name) is none { result.is_empty() }
 
-  link
+  var line = List<Str>()
+  while town.helms.get(line.last() else name) is some(:tied(front)) { line.push(front) }
+
+  line
 }
+
+// A canoe that's tied to nobody leads itself.
+pub fn leader(town: Town, name: Str) -> Text { line_ahead(town, name).last() else name }
 
 // The canoes that another is tied to.
 pub fn fronts(town: Town) -> Set<Text> {
@@ -22,24 +28,37 @@ pub fn traders_from_the_front(town: Town) -> List<Text> {
   claim every name in result { town.is_trader(name) }
 
   var traders = town.traders()
-  traders.sort_by_int(name => ropes_from_leader(town, name))
+  traders.sort_by_int(name => line_ahead(town, name).size)
   traders
-}
-
-fn ropes_from_leader(town: Town, name: Str) -> Int {
-  var link: Text = name, ropes = 0
-  while town.helms.get(link) is some(:tied(next)) {
-    link = next
-    ropes += 1
-  }
-
-  ropes
 }
 
 pub fn mates(town: Town, name: Str) -> List<Text> {
   own_leader = leader(town, name)
   town.fleet.hulls.keys().filter(other => other != name and leader(town, other) == own_leader)
 }
+
+// ## Drifting
+
+// Where the current takes a hull that's neither paddling nor in tow. It goes the way that its
+// leader drifts, unless that would run it aground.
+pub fn drifted(town: Town, name: Str) -> Square {
+  square = town.fleet.hulls[name].square
+  head = leader(town, name)
+  :current(flow) = lake.terrain(town.fleet.hulls[head].square) else return square
+  if head != name and is_under_way(town, head, flow) { square } else { downstream(square, flow) }
+}
+
+// Whether a leader paddles in this turn, by its helm or to set off for a meeting.
+fn is_under_way(town: Town, head: Str, flow: Direction) -> Bool {
+  hull = town.fleet.hulls[head]
+  town.helms.has(head) or hull.summons(town.fleet.now, downstream(hull.square, flow)) is not none
+}
+
+fn downstream(square: Square, flow: Direction) -> Square {
+  if lake.neighbor(square, flow) is some(next) and lake.is_water(next) { next } else { square }
+}
+
+// ## Ropes
 
 pub fn tie(edit town: Town, edit news: News, name: Str, other: Str) {
   hull = town.find(other)
