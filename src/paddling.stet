@@ -1,4 +1,5 @@
-// Steers each canoe, tows it, or leaves it to the current.
+// Steers each canoe, and moves them all on by a turn. One that isn't paddling is towed, as
+// towing.stet says, or drifts, as rafts.stet says.
 import ./appointments { Appointment }
 import ./hulls { Hull }
 import ./lake { Square }
@@ -6,7 +7,7 @@ import ./news { News }
 import ./rafts
 import ./refusal { Refusal }
 import ./routes
-import ./towing
+import ./towing { is_tied_for_towing }
 import ./town { Town }
 
 // Where a canoe should stop to visit a square: on it if it's water, or on a landing's nearest side.
@@ -36,6 +37,9 @@ pub fn set_course(edit town: Town, name: Str, place: Str) -> Square {
 pub fn next_square(town: Town, name: Str) -> Square {
   require town.fleet.hulls.has(name)
   claim town.fleet.hulls[name].can_move_to(result)
+  claim if town.rope_of(name) is none {
+    result == wish_alone(town.fleet.hulls[name], town.course_of(name))
+  }
 
   hull = town.fleet.hulls[name]
   if town.helms.get(name) is some(:paddling(goal)) {
@@ -48,41 +52,17 @@ pub fn next_square(town: Town, name: Str) -> Square {
 // Where each hull would be after this turn, tows included, unless its own appointment overrules it.
 fn plan_turn(town: Town) -> Map<Text, Square> {
   claim is_fair_plan(town, result)
+  claim every name, hull in town.fleet.hulls {
+    if town.rope_of(name) is none { result[name] == wish_alone(hull, town.course_of(name)) }
+  }
 
   var wishes = Map<Text, Square>()
   for name, _ in town.fleet.hulls { wishes[name] = next_square(town, name) }
-
-  fronts = rafts.fronts(town)
-  var trips = Map<Text, List<Square>>()  // Of the traders under way, for any tows to follow.
-  for name in rafts.traders_from_the_front(town) {
-    invariant is_fair_plan(town, wishes)
-    invariant every front, _ in trips { town.is_trader(front) }
-
-    hull = town.fleet.hulls[name]
-    if hull.is_at_meeting(town.fleet.now) { continue }
-
-    helm = town.helms.get(name)
-    if helm is some(:tied(front)) and trips.get(front) is some(ahead) {
-      trip = towing.follow(hull, town.fleet.hulls[front], ahead)
-
-      // Whatever the plan, a tow goes no farther than it could paddle.
-      wishes[name] = routes.nearest_in_reach(hull.pace(), hull.square, trip[0])
-      trips[name] = trip
-    }
-
-    if not fronts.has(name) { continue }
-    if hull.summons(town.fleet.now, wishes[name]) is some(meeting) {
-      trips[name] = routes.trip(hull.pace(), hull.square, meeting.square)
-    } else if helm is some(:paddling(goal)) {
-      trips[name] = routes.trip(hull.pace(), hull.square, goal)
-    }
-  }
-
+  towing.take_in_tow(town, edit wishes)
   wishes
 }
 
-// The canoes that have to give up their wishes in this turn, and the meetings that they set off
-// for.
+// The canoes that have to give up their wishes in this turn, each with the meeting that calls it.
 fn departures_for_meetings(town: Town, wishes: Map<Text, Square>) -> Map<Text, Appointment> {
   var departures = Map<Text, Appointment>()
   for name, hull in town.fleet.hulls {
@@ -136,10 +116,6 @@ spec fn is_fair_plan(town: Town, wishes: Map<Text, Square>) -> Bool {
       and hull.can_move_to(wish)
       and (is_tied_for_towing(town, name) or wish == next_square(town, name))
   }
-}
-
-spec fn is_tied_for_towing(town: Town, name: Text) -> Bool {
-  town.is_trader(name) and town.rope_of(name) is some(front) and town.is_trader(front)
 }
 
 // Where its course or the current would take a canoe that had the lake to itself.

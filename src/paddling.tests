@@ -1,10 +1,4 @@
-import random { Rng }
-import ./appointments { Appointment }
-import ./audit
-import ./canoes { Model }
-import ./helpers { any_water, at, heard_by, new_town, play, reply, say, square_of, town_of, trader }
-import ./town { Meeting }
-import ./views
+import ./helpers { at, heard_by, play, square_of, town_of }
 
 test "a canoe paddles to the nearest side of a landing, and stays there" {
   var town = town_of([("ann", "I2", 0)])
@@ -40,281 +34,4 @@ test "a canoe stays where it is overnight" {
   var town = town_of([("ann", "I2", 0)])
   _ = play(edit town, 145)
   expect (town.day, town.fleet.now) == (2, 0) and square_of(town, "ann") == "I2"
-}
-
-// ## Towing
-
-fn dugout(label: Str, fish: Int = 0) -> Hull { trader(:dugout, label, fish, 60) }
-
-// It's 07:00. The last in a line is launched first, so that the fleet's order is no help to a tow.
-fn at_seven(ann: Hull = dugout("G2"), bob: Hull = dugout("G2"), cy: Hull = dugout("G2")) -> Town {
-  var town = town_of([])
-  _ = play(edit town, 12)
-  town.fleet.launch("cy", cy)
-  town.fleet.launch("bob", bob)
-  town.fleet.launch("ann", ann)
-  town
-}
-
-// Where ann, bob and cy are.
-fn squares(town: Town) -> Text {
-  ["ann", "bob", "cy"].map(name => square_of(town, name)).join(" ")
-}
-
-// Plays turns that each leave these traders on one square, and in which no rope slips.
-fn travel_together(edit town: Town, names: [Text], turns: Int) {
-  for _ in 0..turns {
-    news = play(edit town, 1)
-    for name in names {
-      expect square_of(town, name) == square_of(town, names[0])
-      expect not heard_by(news, name).any(text => text.contains("no longer tied"))
-    }
-  }
-}
-
-test "a trader who is tied to one who paddles comes along, and nobody else does" {
-  var town = at_seven()
-  say(edit town, ["bob: tie ann"])
-  expect reply(edit town, "ann", "go p10") == "You paddle for P10, 20 minutes away."
-  travel_together(edit town, ["ann", "bob"], 4)
-  expect views.look(town, "bob").starts_with("Day 1, 07:20. You're at P10, tied to ann.")
-  expect squares(town) == "P10 P10 G2"
-}
-
-test "a tow goes on down the line" {
-  var town = at_seven()
-  say(edit town, ["bob: tie ann", "cy: tie bob", "ann: go p10"])
-  travel_together(edit town, ["ann", "bob", "cy"], 4)
-  expect squares(town) == "P10 P10 P10" and rafts.mates(town, "ann") == ["cy", "bob"]
-}
-
-test "a rope tows in one direction" {
-  var town = at_seven()
-  say(edit town, ["bob: tie ann", "cy: tie bob", "bob: go p10"])
-  travel_together(edit town, ["bob", "cy"], 4)
-  expect squares(town) == "G2 P10 P10"
-}
-
-test "a tow that starts alongside is on the same square from the first turn" {
-  var town = at_seven(ann: trader(:barge, "G2", 20), bob: trader(:skiff, "H2"))
-  say(edit town, ["bob: tie ann", "ann: go p10"])
-  travel_together(edit town, ["ann", "bob"], 7)
-  expect square_of(town, "ann") != "P10"
-  travel_together(edit town, ["ann", "bob"], 1)
-  expect squares(town) == "P10 P10 G2"
-}
-
-test "either end can drop a tow" {
-  var town = at_seven()
-  say(edit town, ["bob: tie ann", "ann: go p10", "{each("ann", "bob")}: untie"])
-  _ = play(edit town, 4)
-  expect squares(town) == "P10 G2 G2"
-}
-
-test "a towed trader can paddle off" {
-  var town = at_seven()
-  say(edit town, ["bob: tie ann", "ann: go p10"])
-  travel_together(edit town, ["ann", "bob"], 1)
-  say(edit town, ["bob: go g2"])
-  _ = play(edit town, 3)
-  expect squares(town) == "P10 G2 G2"
-}
-
-test "a trader who sets off for a meeting tows too" {
-  var town = at_seven(cy: dugout("P10"))
-  town.arrange("ann", "cy", "P10", 24)
-  say(edit town, ["bob: tie ann"])
-  travel_together(edit town, ["ann", "bob"], 8)
-  expect square_of(town, "ann") == "G2"
-  travel_together(edit town, ["ann", "bob"], 4)
-  expect views.look(town, "bob").starts_with("Day 1, 08:00. You're at P10, tied to ann.")
-}
-
-fn Town.arrange(edit self, host: Str, guest: Str, label: Str, start: Int) {
-  @meetings.push(Meeting { host, guest, appointment: Appointment { square: at(label), start } })
-  say(edit self, ["{guest}: accept {host}"])
-}
-
-test "traders in a tow trade on the way" {
-  var town = at_seven(bob: dugout("G2", 3))
-  say(edit town, ["bob: tie ann", "bob: sell 3 fish to ann at 5"])
-  say(edit town, ["ann: buy 3 fish from bob at 5", "ann: go p10"])
-  expect heard_by(play(edit town, 1), "ann").has("You buy 3 fish from bob for 15 cowries.")
-  expect square_of(town, "ann") != "G2"
-  travel_together(edit town, ["ann", "bob"], 3)
-  expect squares(town) == "P10 P10 G2"
-}
-
-test "a customer isn't towed, and nor is a trader who is tied to one" {
-  var town = at_seven(), news = News {}
-  town.fleet.launch("zoe", Hull { kind: :customer, square: at("G2") })
-  rafts.make_fast(edit town, edit news, "zoe", "ann")
-  say(edit town, ["bob: tie zoe", "ann: go p10"])
-  expect heard_by(play(edit town, 1), "ann").has("zoe is no longer tied to you.")
-  expect square_of(town, "zoe") == "G2" and square_of(town, "bob") == "G2"
-}
-
-test "a customer tows nobody" {
-  var town = at_seven()
-  town.fleet.launch("zoe", Hull { kind: :customer, square: at("G2") })
-  say(edit town, ["bob: tie zoe"])
-  _ = set_course(edit town, "zoe", "p10")
-  expect heard_by(play(edit town, 1), "bob").has("You're no longer tied to zoe.")
-  expect square_of(town, "bob") == "G2"
-}
-
-test "a tow that's too slow to keep up is left behind, along with its own tow" {
-  var town = at_seven(bob: dugout("G2", 10))
-  say(edit town, ["bob: tie ann", "cy: tie bob", "ann: go m2"])
-  expect heard_by(play(edit town, 1), "bob").has("You're no longer tied to ann.")
-  expect squares(town) == "J2 H2 H2" and rafts.mates(town, "bob") == ["cy"]
-}
-
-test "a tow that falls one square behind keeps its rope" {
-  var town = at_seven(ann: dugout("J2"), bob: dugout("K2"))
-  say(edit town, ["bob: tie ann", "ann: go d2"])
-  _ = play(edit town, 1)
-  expect squares(town) == "G2 H2 G2"
-  _ = play(edit town, 1)
-  expect squares(town) == "D2 E2 G2" and rafts.mates(town, "ann") == ["bob"]
-}
-
-// Plays turns after each of which bob is still tied to ann, and returns the squares that she
-// passes.
-fn stay_tied(edit town: Town, turns: Int) -> List<Text> {
-  var passed = List<Text>()
-  for _ in 0..turns {
-    _ = play(edit town, 1)
-    expect town.helms.get("bob") == :tied("ann")
-    expect town.fleet.hulls["bob"].touches(town.fleet.hulls["ann"])
-    passed.push(square_of(town, "ann"))
-  }
-
-  passed
-}
-
-test "a faster tow that starts a square away finds a way to keep its rope" {
-  var town = town_of([("ann", "J6", 8), ("bob", "K6", 4)])
-  say(edit town, ["bob: tie ann"])
-  expect reply(edit town, "ann", "go a5") == "You paddle for A5, 45 minutes away."
-  expect stay_tied(edit town, 9)[..3] == ["J7", "J8", "I9"]
-  expect square_of(town, "ann") == "A5" and square_of(town, "bob") == "A5"
-}
-
-test "an equal tow that starts a square away finds a way to keep its rope" {
-  var town = new_town(["ann", "bob"])
-  say(edit town, ["bob: go h2"])
-  _ = play(edit town, 1)
-  say(edit town, ["bob: tie ann", "ann: go p10"])
-  _ = stay_tied(edit town, 4)
-  expect square_of(town, "ann") == "P10" and square_of(town, "bob") == "P10"
-}
-
-test "a slower tow loses its rope, even from the same square" {
-  var town = town_of([("ann", "C2", 0), ("bob", "C2", 4)])
-  say(edit town, ["bob: tie ann", "ann: go p10"])
-  _ = stay_tied(edit town, 1)
-  expect heard_by(play(edit town, 1), "bob").has("You're no longer tied to ann.")
-  expect square_of(town, "bob") == "G3"
-}
-
-test "a towed trader leaves in time for their own meeting, and takes their own tow along" {
-  var town = at_seven()
-  town.fleet.launch("di", dugout("C2"))
-  town.arrange("bob", "di", "C2", 16)
-  say(edit town, ["bob: tie ann", "cy: tie bob", "ann: go p10"])
-  travel_together(edit town, ["ann", "bob", "cy"], 1)
-  expect heard_by(play(edit town, 1), "bob").has("You set off for your meeting at C2 at 07:20.")
-  travel_together(edit town, ["bob", "cy"], 2)
-  expect squares(town) == "P10 C2 C2" and rafts.mates(town, "bob") == ["cy"]
-}
-
-test "a tow that's going to the trader's own meeting takes them all the way" {
-  var town = at_seven()
-  town.arrange("ann", "bob", "P10", 24)
-  say(edit town, ["bob: tie ann"])
-  travel_together(edit town, ["ann", "bob"], 12)
-  expect views.look(town, "bob").starts_with("Day 1, 08:00. You're at P10, tied to ann.")
-}
-
-test "nobody is towed out of a meeting, and nor is the line behind them" {
-  var town = at_seven(cy: dugout("F2"))
-  town.fleet.launch("di", dugout("G2"))
-  town.arrange("bob", "di", "G2", 13)
-  say(edit town, ["bob: tie ann", "cy: tie bob"])
-  _ = play(edit town, 1)
-  say(edit town, ["ann: go p10"])
-  expect heard_by(play(edit town, 4), "bob").has("You're no longer tied to ann.")
-  expect squares(town) == "P10 G2 F2" and rafts.mates(town, "bob") == ["cy"]
-}
-
-test "a tow carries on after the night" {
-  var town = at_seven()
-  _ = play(edit town, 130)
-  say(edit town, ["bob: tie ann", "ann: go p10"])
-  travel_together(edit town, ["ann", "bob"], 5)
-  expect town.day == 2 and squares(town) == "P10 P10 G2"
-}
-
-// ## Random tows
-
-// Bob is tied to ann and cy to bob, each a square away, in any canoes with any loads. Ann is about
-// to leave for somewhere, by `go` or for a meeting that leaves her no time to spare.
-fn random_line(edit rng: Rng) -> Town {
-  var town = town_of([]), square = any_water(edit rng)
-  for name in ["ann", "bob", "cy"] {
-    model = Model.all[rng.below(4)]
-    fish = rng.below(model.full_load().max_kilos / 10 + 1)
-    town.fleet.launch(name, trader(model, lake.label(square), fish))
-    sides = lake.water_beside(square)
-    square = sides[rng.below(sides.size)]
-  }
-
-  say(edit town, ["bob: tie ann", "cy: tie bob"])
-  (ann, goal) = (copy town.fleet.hulls["ann"], any_water(edit rng))
-  is_at_rest = lake.terrain(ann.square) is :still and ann.square != goal
-  if rng.below(2) == 0 and is_at_rest and lake.terrain(goal) is :still {
-    town.fleet.launch("di", dugout(lake.label(goal)))
-    town.arrange("ann", "di", lake.label(goal), ann.turns_to(goal))
-  } else {
-    say(edit town, ["ann: go {lake.label(goal)}"])
-  }
-
-  town
-}
-
-// Judges a tow by where the canoe in front was seen to go. `seen` is the town before that one's
-// trip, and after each turn of it. Returns how many turns the tow went along for.
-fn judge_tow(seen: [Town], name: Str, front: Str) -> Int {
-  hull = seen[0].fleet.hulls[name]
-  is_no_slower = hull.pace().strokes >= seen[0].fleet.hulls[front].pace().strokes
-  trip = seen[1..].map(town => Int(town.fleet.hulls[front].square))
-  for turn, ahead in trip {
-    (from, after) = (seen[turn].fleet.hulls[name].square, seen[turn + 1])
-    nearest = audit.moves_toward(hull, from, ahead)[0]
-    should_hold = is_no_slower and audit.can_stay_alongside(hull, from, trip[turn..])
-    if should_hold { expect seen[seen.size - 1].helms.get(name) == :tied(front) }
-
-    if nearest == ahead or not should_hold { expect after.fleet.hulls[name].square == nearest }
-    if not after.helms.has(name) { return turn + 1 }
-  }
-
-  trip.size
-}
-
-test "a tow that's no slower keeps its rope if any way of paddling would, all down the line" {
-  set_time_limit(120s)
-  for seed in 0..4000 {
-    var rng = random.new(seed)
-    var town = random_line(edit rng)
-    var seen: List<Town> = [town]
-    while seen.size == 1 or town.helms.has("ann") {
-      var unheard = News {}
-      advance(edit town, edit unheard)
-      seen.push(town)
-    }
-
-    turns_in_tow = judge_tow(seen, "bob", "ann")
-    _ = judge_tow(seen[..turns_in_tow + 1], "cy", "bob")
-  }
 }

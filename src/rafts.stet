@@ -18,20 +18,6 @@ pub fn line_ahead(town: Town, name: Str) -> List<Str> {
 // A canoe that's tied to nobody leads itself.
 pub fn leader(town: Town, name: Str) -> Text { line_ahead(town, name).last() else name }
 
-// The canoes that another is tied to.
-pub fn fronts(town: Town) -> Set<Text> {
-  Set.of(town.helms.filter_map((_, helm) => if helm is :tied(front) { Text(front) } else { none }))
-}
-
-// Every trader, each one after any trader that they're tied to.
-pub fn traders_from_the_front(town: Town) -> List<Text> {
-  claim every name in result { town.is_trader(name) }
-
-  var traders = town.traders()
-  traders.sort_by_int(name => line_ahead(town, name).size)
-  traders
-}
-
 pub fn mates(town: Town, name: Str) -> List<Text> {
   own_leader = leader(town, name)
   town.fleet.hulls.keys().filter(other => other != name and leader(town, other) == own_leader)
