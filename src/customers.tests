@@ -24,7 +24,7 @@ test "a customer whom a rival serves first calls the meeting off" {
   expect play(edit town, 2).misses == ["zoe called off meeting ann."]
 }
 
-test "a customer catches up with a drifting bargain, and ties up to buy" {
+test "a customer catches up with a drifting seller, and ties up to buy" {
   var town = town_of([("ann", "E3", 9)])
   add_customer(edit town, "zoe", "A3")
   say(edit town, ["ann: sell 9 fish at 17"])
@@ -39,7 +39,7 @@ test "a call draws nobody if it's too dear, too far off or has no goods behind i
   add_customer(edit town, "zoe", "C2")
   want = town.offers[town.offers.size - 1]
   say(edit town, ["ann: sell 1 fish at {price}"])
-  expect (bargain_for(town, want) == "ann") == is_drawn
+  expect (cheap_seller_for(town, want) == "ann") == is_drawn
 }
 
 test "every customer whom nobody serves is reported once, and is home by dusk" {
