@@ -13,7 +13,8 @@ import ./lake
 import ./news { News, Refit, Trade }
 import ./offers { Offer }
 import ./paddling
-import ./plain_market { Outcome, Pair, pace_of, pace_when_full, spare_kilos, squares_apart }
+import ./plain_market { Outcome, Pair }
+import ./plain_measures { pace_of, pace_when_full, spare_kilos, squares_apart }
 import ./routes
 import ./town { Helm, Meeting, Town }
 

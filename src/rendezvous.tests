@@ -3,7 +3,7 @@ import ./canoes { Model }
 import ./goods { Cargo }
 import ./helpers { at, fleet_of }
 import ./hulls { Hull }
-import ./plain_market { limit_of, pace_of, pace_when_full }
+import ./plain_measures { limit_of, pace_of, pace_when_full }
 import ./routes
 
 fn plan(fleet: Fleet, earliest: Turn = 0, spare: Turn = 0) -> Text {

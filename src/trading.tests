@@ -10,6 +10,7 @@ import ./hulls { Hull }
 import ./lake
 import ./offers { Side }
 import ./plain_market
+import ./plain_measures { limit_of }
 
 fn Town.holdings(self, name: Str) -> (Int, Int) {
   (@fleet.hulls[name].cargo.fish, @fleet.hulls[name].cowries)
@@ -345,7 +346,7 @@ fn random_crowd(edit rng: Rng) -> Town {
       kind: if position < 6 { :trader } else { :customer },
       square: helpers.at("H5") + rng.below(3) + lake.width * rng.below(2),
       cargo: Cargo {
-        fish: rng.below(if position < 6 { plain_market.limit_of(model) / 10 - 3 } else { 4 }),
+        fish: rng.below(if position < 6 { limit_of(model) / 10 - 3 } else { 4 }),
         produce: rng.below(3),
         meals: rng.below(3),
       },

@@ -5,7 +5,7 @@ import ./clock
 import ./helpers { at, heard_by, play, reply, say, square_of, town_with_ann, trader }
 import ./hulls { Hull }
 import ./lake
-import ./plain_market { limit_of }
+import ./plain_measures { limit_of }
 import ./town { Meeting }
 import ./views
 
