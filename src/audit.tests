@@ -1,7 +1,5 @@
-// Makes up commands, and audits what comes of them against README.md and NOTES.md. The audit has
-// its own weights and its own idea of touching, and works out for itself what each turn has to
-// report.
-import random { Rng }
+// Audits play against README.md and NOTES.md. The audit has its own weights and its own idea of
+// touching, and works out for itself what each turn has to report.
 import ./appointments { Appointment }
 import ./canoes { Model }
 import ./clock
@@ -17,43 +15,6 @@ import ./plain_market { Outcome, Pair }
 import ./plain_measures { pace_of, pace_when_full, spare_kilos, squares_apart }
 import ./routes
 import ./town { Helm, Meeting, Town }
-
-pub const traders: List<Text> = ["ann", "bob", "cy", "di", "ed"]
-
-pub fn one_of(edit rng: Rng, words: [Text]) -> Text { words[rng.below(words.size)] }
-
-pub fn random_command(town: Town, edit rng: Rng) -> Text {
-  trader = one_of(edit rng, traders)
-  anyone = one_of(edit rng, town.fleet.hulls.keys())
-  good = Good.all[rng.below(3)].name
-  lot = "{1 + rng.below(12)} {good}"
-  match rng.below(18) {
-    0 => "go {lake.label(rng.below(lake.square_count))}"
-    1 | 2 => "go {anyone}"
-    3 => "buy {lot} at {1 + rng.below(16)}"
-    4 => "sell {lot} at {1 + rng.below(22)}"
-    5 => "sell {lot} to {anyone}"
-    6 => "meet {anyone}"
-    7 => "meet {trader} after {clock.label(rng.below(clock.dusk))}"
-    8 | 9 | 10 => "accept {trader}"
-    11 => "cancel {anyone}"
-    12 => "tie {trader}"
-    13 => "buy {lot} from {anyone}"
-    14 => "buy {lot} from {trader} at {1 + rng.below(16)}"
-    15 => "sell {lot} to {trader} at {1 + rng.below(8)}"
-    16 => "tie {anyone}"
-    else => one_of(edit rng, ["untie", "withdraw {good}"])
-  }
-}
-
-// For traders with cowries to spare, who keep going back to the yard.
-pub fn rich_command(town: Town, edit rng: Rng) -> Text {
-  match rng.below(8) {
-    0 => "go dossou"
-    1 => "refit {Model.all[rng.below(4)].name}"
-    else => random_command(town, edit rng)
-  }
-}
 
 fn baskets_gained(trade: Trade, name: Str) -> Int {
   if trade.sale.buyer == name {

@@ -1,4 +1,9 @@
-import ./helpers { add_customer, at, heard_by, new_town, play, play_until, say, square_of, town_of }
+import ./audit
+import ./helpers {
+  add_customer, any_water, at, heard_by, new_town, play, play_until, say, square_of, town_of,
+  trader,
+}
+import ./random_play { play_at_random, random_command, traders }
 import ./refusal { Refusal }
 
 test "a customer agrees to a meeting at once, buys there and goes home" {
@@ -143,4 +148,87 @@ test "a customer comes nearer even if the raft is drifting on their own canoe" {
   add_customer(edit town, "zoe", "G3")
   say(edit town, ["ann: tie bob", "bob: tie zoe", "ann: sell 2 fish at 13"])
   expect baskets_bought(play(edit town, 2), "zoe") == 2
+}
+
+// ## Random hours
+
+// Ann is calling out fish, and bob has booked some of the customers for one time or another.
+fn random_shop(edit rng: Rng) -> Town {
+  var town = town_of([])
+  for name in traders {
+    town.fleet.launch(name, trader(:dugout, lake.label(any_water(edit rng)), 10))
+  }
+
+  say(edit town, ["ann: sell 10 fish at 13"])
+  for name in ["xena", "yves", "zoe"] {
+    add_customer(edit town, name, lake.label(any_water(edit rng)))
+    say(edit town, ["bob: meet {name} after {clock.label(rng.below(30))}"]) catch _ {}
+  }
+
+  town
+}
+
+test "the rules hold through an hour of calls, whenever and wherever the customers' meetings are" {
+  set_time_limit(120s)
+  var calls_before_meetings = 0
+  for seed in 0..300 {
+    var rng = random.new(seed)
+    tally = play_at_random(random_shop(edit rng), seed, 12, random_command)
+    calls_before_meetings += tally.calls_before_meetings
+  }
+
+  expect calls_before_meetings > 300
+}
+
+// A straggling raft, many of whose canoes are full, with ann calling out fish somewhere in it. The
+// customer zoe is in it too, and may be at its head.
+fn blocked_raft(edit rng: Rng) -> Town {
+  var line = traders + ["zoe"], town = town_of([]), square = any_water(edit rng), unheard = News {}
+  rng.shuffle(edit line)
+  for place, name in line {
+    if name == "zoe" {
+      add_customer(edit town, name, lake.label(square))
+    } else {
+      fish = if name == "ann" or rng.below(2) == 0 { 10 } else { 9 }
+      town.fleet.launch(name, trader(:dugout, lake.label(square), fish))
+    }
+
+    if place > 0 {
+      rafts.make_fast(edit town, edit unheard, name, line[place - 1])
+    }
+
+    sides = lake.water_beside(square)
+    square = sides[rng.below(sides.size)]
+  }
+
+  add_customer(edit town, "yves", lake.label(any_water(edit rng)))
+  say(edit town, ["ann: sell 10 fish at 13"])
+  town
+}
+
+test "no customer is left unserved after answering a call for an hour, whatever the raft" {
+  set_time_limit(120s)
+  var served = 0
+  for seed in 0..1000 {
+    var rng = random.new(seed)
+    var town = blocked_raft(edit rng), answering: List<Text> = ["yves", "zoe"]
+    for _ in 0..12 {
+      news = play(edit town, 1)
+      answering.retain(name => audit.caller_for(town, name) is not none)
+      served += news.trades.count(trade => trade.sale.buyer is "yves" | "zoe")
+      if answering.is_empty() { break }
+    }
+
+    expect answering.is_empty()
+  }
+
+  expect served > 1000
+}
+
+test "the rules hold through an hour of calls from a raft with full canoes" {
+  set_time_limit(120s)
+  for seed in 0..300 {
+    var rng = random.new(seed)
+    _ = play_at_random(blocked_raft(edit rng), seed, 12, random_command)
+  }
 }

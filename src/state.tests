@@ -1,7 +1,8 @@
 import random { Rng }
 import ./appointments
-import ./audit { Auditor, traders }
+import ./audit { Auditor }
 import ./helpers { square_of }
+import ./random_play { one_of, random_command, rich_command, traders }
 
 fn State.play_without_anyone(edit self, turns: Int) {
   for _ in 0..turns { @play_turn(Set()) }
@@ -227,7 +228,7 @@ data Game {
 }
 
 fn Game.act_at_random(edit self) {
-  name = audit.one_of(edit @rng, traders)
+  name = one_of(edit @rng, traders)
   before = copy @state.town
   if @turns_away.has(name) {
     if @rng.below(8) > 0 { return }
@@ -240,15 +241,15 @@ fn Game.act_at_random(edit self) {
     @turns_away[name] = 0
   } else {
     command = if @is_rich {
-      audit.rich_command(before, edit @rng)
+      rich_command(before, edit @rng)
     } else {
-      audit.random_command(before, edit @rng)
+      random_command(before, edit @rng)
     }
 
     _ = @state.answer(name, command)
     @events.push((before.fleet.now, @auditor.audit_command(before, @state.town, name, command)))
 
-    view = audit.one_of(edit @rng, ["look", "map", "offers", "canoes"])
+    view = one_of(edit @rng, ["look", "map", "offers", "canoes"])
     expect not @state.answer(name, view).starts_with("!")
   }
 }

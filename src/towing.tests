@@ -5,6 +5,7 @@ import ./canoes { Model }
 import ./helpers { any_water, at, heard_by, new_town, play, reply, say, square_of, town_of, trader }
 import ./news { News }
 import ./paddling
+import ./random_play { one_of, play_at_random, random_command, traders }
 import ./town { Meeting }
 import ./views
 
@@ -281,4 +282,50 @@ test "a tow that's no slower keeps its rope if any way of paddling would, all do
     turns_in_tow = judge_tow(seen, "bob", "ann")
     _ = judge_tow(seen[..turns_in_tow + 1], "cy", "bob")
   }
+}
+
+// A raft of all sorts of canoes and loads, whose traders have meetings soon and courses to follow.
+fn random_raft(edit rng: Rng) -> Town {
+  center = any_water(edit rng)
+  berths = lake.water_beside(center) + [center, center, center]
+  var town = town_of([])
+  for name in traders {
+    model = Model.all[rng.below(4)]
+    fish = rng.below(model.full_load().max_kilos / 10 + 1)
+    town.fleet.launch(name, trader(model, lake.label(berths[rng.below(berths.size)]), fish))
+  }
+
+  for _ in 0..4 {
+    (host, guest) = (one_of(edit rng, traders), one_of(edit rng, traders))
+    appointment = Appointment { square: any_water(edit rng), start: 1 + rng.below(9) }
+    if lake.terrain(appointment.square) is :still
+        and town.fleet.can_meet(host, guest, appointment)
+        and not town.meetings.any(meeting => meeting.is_between(host, guest)) {
+      town.meetings.push(Meeting { host, guest, appointment })
+      say(edit town, ["{guest}: accept {host}"])
+    }
+  }
+
+  for name in traders {
+    say(edit town, ["{name}: go {lake.label(any_water(edit rng))}"])
+    for _ in 0..2 {
+      say(edit town, ["{name}: tie {one_of(edit rng, traders)}"]) catch _ {}
+    }
+  }
+
+  town
+}
+
+test "the rules hold through an hour in tow, whatever the canoes, the ropes and the meetings" {
+  set_time_limit(120s)
+  var kept_up = 0, lagging = 0, left_for_meetings = 0
+  for seed in 0..1000 {
+    var rng = random.new(seed)
+    tally = play_at_random(random_raft(edit rng), seed, 12, random_command)
+    kept_up += tally.tows_kept_up
+    lagging += tally.tows_lagging
+    left_for_meetings += tally.tows_left_for_meetings
+  }
+
+  expect kept_up > 1000 and lagging > 500 and left_for_meetings > 100
 }

@@ -6,6 +6,7 @@ import ./helpers { at, heard_by, play, reply, say, square_of, town_with_ann, tra
 import ./hulls { Hull }
 import ./lake
 import ./plain_measures { limit_of }
+import ./random_play { one_of, traders }
 import ./town { Meeting }
 import ./views
 
@@ -156,10 +157,10 @@ test "travel between two meetings is planned for the new canoe's full load" {
 // Ann is near the yard with any canoe, load and purse, and a crowded morning that may have begun.
 fn random_morning(edit rng: Rng) -> Town {
   model = Model.all[rng.below(4)]
-  label = audit.one_of(edit rng, ["F1", "G2", "H1", "H2"])
+  label = one_of(edit rng, ["F1", "G2", "H1", "H2"])
   canoe = trader(model, label, rng.below(limit_of(model) / 10 + 1), rng.below(2500))
   var town = town_with_ann(canoe)
-  for guest in audit.traders[1..] {
+  for guest in traders[1..] {
     square = if rng.below(4) == 0 { canoe.square } else { rng.below(lake.square_count) }
     if not lake.is_water(square) { continue }
 
