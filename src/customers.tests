@@ -1,4 +1,4 @@
-import ./audit
+import ./audit_customers { caller_for }
 import ./helpers {
   add_customer, any_water, at, heard_by, new_town, play, play_until, say, square_of, town_of,
   trader,
@@ -214,7 +214,7 @@ test "no customer is left unserved after answering a call for an hour, whatever 
     var town = blocked_raft(edit rng), answering: List<Text> = ["yves", "zoe"]
     for _ in 0..12 {
       news = play(edit town, 1)
-      answering.retain(name => audit.caller_for(town, name) is not none)
+      answering.retain(name => caller_for(town, name) is not none)
       served += news.trades.count(trade => trade.sale.buyer is "yves" | "zoe")
       if answering.is_empty() { break }
     }

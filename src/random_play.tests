@@ -2,6 +2,8 @@
 import random { Rng }
 import ./actions
 import ./audit { Auditor }
+import ./audit_customers { caller_for }
+import ./audit_moves { summons, towed_to }
 import ./canoes { Model }
 import ./clock
 import ./days
@@ -65,8 +67,8 @@ pub data Tally {
 }
 
 fn Tally.count_tow(edit self, before: Town, after: Town, name: Str) {
-  square = audit.towed_to(before, name) else return
-  if audit.summons(before, name) is not none {
+  square = towed_to(before, name) else return
+  if summons(before, name) is not none {
     @tows_left_for_meetings += 1
   } else if before.helms[name] is :tied(front) and after.fleet.hulls[front].square == square {
     @tows_kept_up += 1
@@ -100,13 +102,13 @@ pub fn play_at_random(
     due = auditor.audit_turn(before, town)
     expect news.trades == due.trades and news.misses.sorted() == due.misses.sorted()
     for name in traders {
-      call = audit.summons(before, name).map(next => "You set off for your meeting {next.label()}.")
+      call = summons(before, name).map(next => "You set off for your meeting {next.label()}.")
       expect heard_by(news, name).first_where(text => text.starts_with("You set off")) == call
       if town.day == before.day { tally.count_tow(before, town, name) }
     }
 
     tally.calls_before_meetings += town.customers.count((name, _) => {
-      not town.fleet.hulls[name].diary.is_empty() and audit.caller_for(town, name) is not none
+      not town.fleet.hulls[name].diary.is_empty() and caller_for(town, name) is not none
     })
 
     tally.trades += news.trades.size

@@ -1,6 +1,6 @@
 import random { Rng }
 import ./appointments { Appointment }
-import ./audit
+import ./audit_moves { can_stay_alongside, moves_toward }
 import ./canoes { Model }
 import ./helpers { any_water, at, heard_by, new_town, play, reply, say, square_of, town_of, trader }
 import ./news { News }
@@ -256,8 +256,8 @@ fn judge_tow(seen: [Town], name: Str, front: Str) -> Int {
   trip = seen[1..].map(town => Int(town.fleet.hulls[front].square))
   for turn, ahead in trip {
     (from, after) = (seen[turn].fleet.hulls[name].square, seen[turn + 1])
-    nearest = audit.moves_toward(hull, from, ahead)[0]
-    should_hold = is_no_slower and audit.can_stay_alongside(hull, from, trip[turn..])
+    nearest = moves_toward(hull, from, ahead)[0]
+    should_hold = is_no_slower and can_stay_alongside(hull, from, trip[turn..])
     if should_hold { expect seen[seen.size - 1].helms.get(name) == :tied(front) }
 
     if nearest == ahead or not should_hold { expect after.fleet.hulls[name].square == nearest }

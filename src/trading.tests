@@ -1,6 +1,6 @@
 import random { Rng }
 import ./appointments { Appointment }
-import ./audit
+import ./audit_trades { audit_calls }
 import ./canoes { Model }
 import ./goods { Cargo, Good }
 import ./helpers {
@@ -409,6 +409,6 @@ test "in a crowd, no trader's call pays more than it had to, or goes ahead of th
     opening = if round < 3000 { random_crowd(edit rng) } else { busy_crowd(edit rng) }
     var town = copy opening, news = News {}
     trade(edit town, edit news)
-    audit.audit_calls(opening, news.trades)
+    audit_calls(opening, news.trades)
   }
 }

@@ -1,6 +1,7 @@
 import random { Rng }
 import ./appointments { Appointment }
-import ./audit
+import ./audit { audit_town }
+import ./audit_refits { refit_refusal }
 import ./clock
 import ./helpers { at, heard_by, play, reply, say, square_of, town_with_ann, trader }
 import ./hulls { Hull }
@@ -181,7 +182,7 @@ test "a refit is refused just when the audit says, and for the first reason" {
   for _ in 0..3000 {
     var town = random_morning(edit rng)
     model = Model.all[rng.below(4)]
-    refusal = audit.refit_refusal(town, "ann", model)
+    refusal = refit_refusal(town, "ann", model)
     answer = town.ask_for(model.name)
     if refusal is some(ending) {
       expect answer.ends_with(ending)
@@ -191,7 +192,7 @@ test "a refit is refused just when the audit says, and for the first reason" {
       made += 1
     }
 
-    audit.audit_town(town)
+    audit_town(town)
   }
 
   expect made > 300 and too_slow > 100
