@@ -1,7 +1,8 @@
 import random { Rng }
 import ./actions
+import ./appointments { Appointment }
 import ./canoes { Model }
-import ./clock
+import ./clock { Turn }
 import ./days
 import ./fleet { Fleet }
 import ./goods { Baskets, Cargo, Cowries }
@@ -10,9 +11,11 @@ import ./lake { Square }
 import ./news { News }
 import ./offers { Offer }
 import ./protocol
-import ./town { Customer, Town }
+import ./town { Customer, Meeting, Town }
 
 pub fn at(label: Str) -> Square { lake.parse_square(label) else panic("that's not a square") }
+
+pub fn turn_at(time: Str) -> Turn { clock.parse(time) else panic("that's not a time") }
 
 const water = List.filled_by(lake.square_count, i => Square(i)).filter(it => lake.is_water(it))
 
@@ -74,7 +77,7 @@ pub fn play(edit town: Town, turns: Int) -> News {
 }
 
 pub fn play_until(edit town: Town, time: Str) -> News {
-  play(edit town, (clock.parse(time) else panic("that's not a time")) - town.fleet.now)
+  play(edit town, turn_at(time) - town.fleet.now)
 }
 
 pub fn square_of(town: Town, name: Str) -> Text { lake.label(town.fleet.hulls[name].square) }
@@ -99,4 +102,16 @@ pub fn say(edit town: Town, lines: [Text]) {
     (name, command) = line.cut(':')
     _ = reply(edit town, name, command else "")
   }
+}
+
+// Puts a proposal at a square and a clock time of the test's choosing, where `meet` would search.
+pub fn plant_proposal(edit town: Town, host: Str, guest: Str, label: Str, time: Str) {
+  appointment = Appointment { square: at(label), start: turn_at(time) }
+  town.meetings.push(Meeting { host, guest, appointment })
+}
+
+// The same, which the guest then accepts.
+pub fn plant_meeting(edit town: Town, host: Str, guest: Str, label: Str, time: Str) {
+  plant_proposal(edit town, host, guest, label, time)
+  say(edit town, ["{guest}: accept {host}"])
 }

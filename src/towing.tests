@@ -2,17 +2,23 @@ import random { Rng }
 import ./appointments { Appointment }
 import ./audit_moves { can_stay_alongside, moves_toward }
 import ./canoes { Model }
-import ./helpers { any_water, at, heard_by, new_town, play, reply, say, square_of, town_of, trader }
+import ./clock
+import ./helpers {
+  any_water, at, heard_by, new_town, plant_meeting, play, reply, say, square_of, town_of, trader,
+}
 import ./news { News }
 import ./paddling
 import ./random_play { one_of, play_at_random, random_command, traders }
-import ./town { Meeting }
 import ./views
 
 fn dugout(label: Str, fish: Int = 0) -> Hull { trader(:dugout, label, fish, 60) }
 
 // It's 07:00. The last in a line is launched first, so that the fleet's order is no help to a tow.
-fn at_seven(ann: Hull = dugout("G2"), bob: Hull = dugout("G2"), cy: Hull = dugout("G2")) -> Town {
+fn trio_at_seven(
+  ann: Hull = dugout("G2"),
+  bob: Hull = dugout("G2"),
+  cy: Hull = dugout("G2"),
+) -> Town {
   var town = town_of([])
   _ = play(edit town, 12)
   town.fleet.launch("cy", cy)
@@ -38,7 +44,7 @@ fn travel_together(edit town: Town, names: [Text], turns: Int) {
 }
 
 test "a trader who is tied to one who paddles comes along, and nobody else does" {
-  var town = at_seven()
+  var town = trio_at_seven()
   say(edit town, ["bob: tie ann"])
   expect reply(edit town, "ann", "go p10") == "You paddle for P10, 20 minutes away."
   travel_together(edit town, ["ann", "bob"], 4)
@@ -47,21 +53,21 @@ test "a trader who is tied to one who paddles comes along, and nobody else does"
 }
 
 test "a tow goes on down the line" {
-  var town = at_seven()
+  var town = trio_at_seven()
   say(edit town, ["bob: tie ann", "cy: tie bob", "ann: go p10"])
   travel_together(edit town, ["ann", "bob", "cy"], 4)
   expect squares(town) == "P10 P10 P10" and rafts.mates(town, "ann") == ["cy", "bob"]
 }
 
 test "a rope tows in one direction" {
-  var town = at_seven()
+  var town = trio_at_seven()
   say(edit town, ["bob: tie ann", "cy: tie bob", "bob: go p10"])
   travel_together(edit town, ["bob", "cy"], 4)
   expect squares(town) == "G2 P10 P10"
 }
 
 test "a tow that starts alongside is on the same square from the first turn" {
-  var town = at_seven(ann: trader(:barge, "G2", 20), bob: trader(:skiff, "H2"))
+  var town = trio_at_seven(ann: trader(:barge, "G2", 20), bob: trader(:skiff, "H2"))
   say(edit town, ["bob: tie ann", "ann: go p10"])
   travel_together(edit town, ["ann", "bob"], 7)
   expect square_of(town, "ann") != "P10"
@@ -70,14 +76,14 @@ test "a tow that starts alongside is on the same square from the first turn" {
 }
 
 test "either end can drop a tow" {
-  var town = at_seven()
+  var town = trio_at_seven()
   say(edit town, ["bob: tie ann", "ann: go p10", "{each("ann", "bob")}: untie"])
   _ = play(edit town, 4)
   expect squares(town) == "P10 G2 G2"
 }
 
 test "a towed trader can paddle off" {
-  var town = at_seven()
+  var town = trio_at_seven()
   say(edit town, ["bob: tie ann", "ann: go p10"])
   travel_together(edit town, ["ann", "bob"], 1)
   say(edit town, ["bob: go g2"])
@@ -86,8 +92,8 @@ test "a towed trader can paddle off" {
 }
 
 test "a trader who sets off for a meeting tows too" {
-  var town = at_seven(cy: dugout("P10"))
-  town.arrange("ann", "cy", "P10", 24)
+  var town = trio_at_seven(cy: dugout("P10"))
+  plant_meeting(edit town, "ann", "cy", "P10", "08:00")
   say(edit town, ["bob: tie ann"])
   travel_together(edit town, ["ann", "bob"], 8)
   expect square_of(town, "ann") == "G2"
@@ -95,13 +101,8 @@ test "a trader who sets off for a meeting tows too" {
   expect views.look(town, "bob").starts_with("Day 1, 08:00. You're at P10, tied to ann.")
 }
 
-fn Town.arrange(edit self, host: Str, guest: Str, label: Str, start: Int) {
-  @meetings.push(Meeting { host, guest, appointment: Appointment { square: at(label), start } })
-  say(edit self, ["{guest}: accept {host}"])
-}
-
 test "traders in a tow trade on the way" {
-  var town = at_seven(bob: dugout("G2", 3))
+  var town = trio_at_seven(bob: dugout("G2", 3))
   say(edit town, ["bob: tie ann", "bob: sell 3 fish to ann at 5"])
   say(edit town, ["ann: buy 3 fish from bob at 5", "ann: go p10"])
   expect heard_by(play(edit town, 1), "ann").has("You buy 3 fish from bob for 15 cowries.")
@@ -111,7 +112,7 @@ test "traders in a tow trade on the way" {
 }
 
 test "a customer isn't towed, and nor is a trader who is tied to one" {
-  var town = at_seven(), news = News {}
+  var town = trio_at_seven(), news = News {}
   town.fleet.launch("zoe", Hull { kind: :customer, square: at("G2") })
   rafts.make_fast(edit town, edit news, "zoe", "ann")
   say(edit town, ["bob: tie zoe", "ann: go p10"])
@@ -120,7 +121,7 @@ test "a customer isn't towed, and nor is a trader who is tied to one" {
 }
 
 test "a customer tows nobody" {
-  var town = at_seven()
+  var town = trio_at_seven()
   town.fleet.launch("zoe", Hull { kind: :customer, square: at("G2") })
   say(edit town, ["bob: tie zoe"])
   _ = paddling.set_course(edit town, "zoe", "p10")
@@ -129,14 +130,14 @@ test "a customer tows nobody" {
 }
 
 test "a tow that's too slow to keep up is left behind, along with its own tow" {
-  var town = at_seven(bob: dugout("G2", 10))
+  var town = trio_at_seven(bob: dugout("G2", 10))
   say(edit town, ["bob: tie ann", "cy: tie bob", "ann: go m2"])
   expect heard_by(play(edit town, 1), "bob").has("You're no longer tied to ann.")
   expect squares(town) == "J2 H2 H2" and rafts.mates(town, "bob") == ["cy"]
 }
 
 test "a tow that falls one square behind keeps its rope" {
-  var town = at_seven(ann: dugout("J2"), bob: dugout("K2"))
+  var town = trio_at_seven(ann: dugout("J2"), bob: dugout("K2"))
   say(edit town, ["bob: tie ann", "ann: go d2"])
   _ = play(edit town, 1)
   expect squares(town) == "G2 H2 G2"
@@ -184,9 +185,9 @@ test "a slower tow loses its rope, even from the same square" {
 }
 
 test "a towed trader leaves in time for their own meeting, and takes their own tow along" {
-  var town = at_seven()
+  var town = trio_at_seven()
   town.fleet.launch("di", dugout("C2"))
-  town.arrange("bob", "di", "C2", 16)
+  plant_meeting(edit town, "bob", "di", "C2", "07:20")
   say(edit town, ["bob: tie ann", "cy: tie bob", "ann: go p10"])
   travel_together(edit town, ["ann", "bob", "cy"], 1)
   expect heard_by(play(edit town, 1), "bob").has("You set off for your meeting at C2 at 07:20.")
@@ -195,17 +196,17 @@ test "a towed trader leaves in time for their own meeting, and takes their own t
 }
 
 test "a tow that's going to the trader's own meeting takes them all the way" {
-  var town = at_seven()
-  town.arrange("ann", "bob", "P10", 24)
+  var town = trio_at_seven()
+  plant_meeting(edit town, "ann", "bob", "P10", "08:00")
   say(edit town, ["bob: tie ann"])
   travel_together(edit town, ["ann", "bob"], 12)
   expect views.look(town, "bob").starts_with("Day 1, 08:00. You're at P10, tied to ann.")
 }
 
 test "nobody is towed out of a meeting, and nor is the line behind them" {
-  var town = at_seven(cy: dugout("F2"))
+  var town = trio_at_seven(cy: dugout("F2"))
   town.fleet.launch("di", dugout("G2"))
-  town.arrange("bob", "di", "G2", 13)
+  plant_meeting(edit town, "bob", "di", "G2", "07:05")
   say(edit town, ["bob: tie ann", "cy: tie bob"])
   _ = play(edit town, 1)
   say(edit town, ["ann: go p10"])
@@ -214,7 +215,7 @@ test "nobody is towed out of a meeting, and nor is the line behind them" {
 }
 
 test "a tow carries on after the night" {
-  var town = at_seven()
+  var town = trio_at_seven()
   _ = play(edit town, 130)
   say(edit town, ["bob: tie ann", "ann: go p10"])
   travel_together(edit town, ["ann", "bob"], 5)
@@ -240,7 +241,7 @@ fn random_line(edit rng: Rng) -> Town {
   is_at_rest = lake.terrain(ann.square) is :still and ann.square != goal
   if rng.below(2) == 0 and is_at_rest and lake.terrain(goal) is :still {
     town.fleet.launch("di", dugout(lake.label(goal)))
-    town.arrange("ann", "di", lake.label(goal), ann.turns_to(goal))
+    plant_meeting(edit town, "ann", "di", lake.label(goal), clock.label(ann.turns_to(goal)))
   } else {
     say(edit town, ["ann: go {lake.label(goal)}"])
   }
@@ -297,12 +298,11 @@ fn random_raft(edit rng: Rng) -> Town {
 
   for _ in 0..4 {
     (host, guest) = (one_of(edit rng, traders), one_of(edit rng, traders))
-    appointment = Appointment { square: any_water(edit rng), start: 1 + rng.below(9) }
-    if lake.terrain(appointment.square) is :still
-        and town.fleet.can_meet(host, guest, appointment)
+    (square, start) = (any_water(edit rng), 1 + rng.below(9))
+    if lake.terrain(square) is :still
+        and town.fleet.can_meet(host, guest, Appointment { square, start })
         and not town.meetings.any(meeting => meeting.is_between(host, guest)) {
-      town.meetings.push(Meeting { host, guest, appointment })
-      say(edit town, ["{guest}: accept {host}"])
+      plant_meeting(edit town, host, guest, lake.label(square), clock.label(start))
     }
   }
 

@@ -3,12 +3,13 @@ import ./appointments { Appointment }
 import ./audit { audit_town }
 import ./audit_refits { refit_refusal }
 import ./clock
-import ./helpers { at, heard_by, play, reply, say, square_of, town_with_ann, trader }
+import ./helpers {
+  heard_by, plant_meeting, plant_proposal, play, reply, say, square_of, town_with_ann, trader,
+}
 import ./hulls { Hull }
 import ./lake
 import ./plain_measures { limit_of }
 import ./random_play { one_of, traders }
-import ./town { Meeting }
 import ./views
 
 // The reply to ann's refit, or why it's refused, in which case nothing may change.
@@ -100,44 +101,31 @@ test "there's no refit in the turn after dusk" {
 
 // ## Meetings
 
-fn at_seven(model: Model) -> Town {
+// It's 07:00. Ann is at the yard in this canoe, and bob and cy are across the lake.
+fn yard_at_seven(model: Model) -> Town {
   var town = town_with_ann(trader(model, "G2"), [("bob", "P10", 0), ("cy", "P10", 0)])
   _ = play(edit town, 12)
   town
 }
 
-fn Town.propose(edit self, guest: Str, label: Str, time: Str) {
-  start = clock.parse(time) else panic("that's not a time")
-  @meetings.push(Meeting {
-    host: "ann",
-    guest,
-    appointment: Appointment { square: at(label), start },
-  })
-}
-
-fn Town.agree(edit self, guest: Str, label: Str, time: Str) {
-  @propose(guest, label, time)
-  say(edit self, ["{guest}: accept ann"])
-}
-
 test "a canoe that's too slow for an agreed meeting is refused" {
-  var town = at_seven(:dugout)
-  town.agree("bob", "P10", "07:25")
+  var town = yard_at_seven(:dugout)
+  plant_meeting(edit town, "ann", "bob", "P10", "07:25")
   expect town.ask_for("barge") == "In a barge, you'd be late for your meeting with bob."
   expect town.ask_for("skiff").starts_with("You take")
 }
 
 test "a canoe that's only just fast enough gets there on time" {
-  var town = at_seven(:dugout)
-  town.agree("bob", "P10", "07:30")
+  var town = yard_at_seven(:dugout)
+  plant_meeting(edit town, "ann", "bob", "P10", "07:30")
   say(edit town, ["ann: refit barge"])
   _ = play(edit town, 6)
   expect square_of(town, "ann") == "P10"
 }
 
 test "a proposal that the new canoe couldn't keep lapses at once" {
-  var town = at_seven(:dugout), news = News {}
-  town.propose("bob", "P10", "07:25")
+  var town = yard_at_seven(:dugout), news = News {}
+  plant_proposal(edit town, "ann", "bob", "P10", "07:25")
   _ = refit(edit town, edit news, "ann", :barge)
   expect news.misses == ["ann's proposal to meet bob lapsed."] and town.meetings.is_empty()
 }
@@ -145,9 +133,9 @@ test "a proposal that the new canoe couldn't keep lapses at once" {
 test "travel between two meetings is planned for the new canoe's full load" {
   (time, fast_enough) = each(("08:50", ""), ("09:00", "pirogue"), ("09:10", "dugout barge pirogue"))
   canoe = each("dugout", "barge", "pirogue")
-  var town = at_seven(:skiff)
-  town.agree("bob", "G2", "08:00")
-  town.agree("cy", "P10", time)
+  var town = yard_at_seven(:skiff)
+  plant_meeting(edit town, "ann", "bob", "G2", "08:00")
+  plant_meeting(edit town, "ann", "cy", "P10", time)
   if fast_enough.contains(canoe) {
     expect town.ask_for(canoe).starts_with("You take")
   } else {
@@ -168,7 +156,7 @@ fn random_morning(edit rng: Rng) -> Town {
     town.fleet.launch(guest, Hull { kind: :trader, square })
     var start = rng.below(2) * rng.below(40)
     while not town.fleet.can_meet("ann", guest, Appointment { square, start }) { start += 1 }
-    town.propose(guest, lake.label(square), clock.label(start))
+    plant_proposal(edit town, "ann", guest, lake.label(square), clock.label(start))
     if rng.below(4) > 0 { say(edit town, ["{guest}: accept ann"]) }
   }
 
