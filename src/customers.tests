@@ -1,7 +1,7 @@
 import ./audit_customers { caller_for }
 import ./helpers {
-  add_customer, any_water, at, heard_by, new_town, play, play_until, say, square_of, town_of,
-  trader,
+  add_customer, any_water, at, heard_by, new_town, one_of, play, play_until, say, square_of,
+  town_of, trader,
 }
 import ./random_play { play_at_random, random_command, traders }
 import ./refusal { Refusal }
@@ -197,8 +197,7 @@ fn blocked_raft(edit rng: Rng) -> Town {
       rafts.make_fast(edit town, edit unheard, name, line[place - 1])
     }
 
-    sides = lake.water_beside(square)
-    square = sides[rng.below(sides.size)]
+    square = one_of(edit rng, lake.water_beside(square))
   }
 
   add_customer(edit town, "yves", lake.label(any_water(edit rng)))

@@ -10,6 +10,7 @@ import ./hulls { Hull }
 import ./lake { Square }
 import ./news { News }
 import ./offers { Offer }
+import ./plain_measures { limit_of }
 import ./protocol
 import ./town { Customer, Meeting, Town }
 
@@ -17,9 +18,11 @@ pub fn at(label: Str) -> Square { lake.parse_square(label) else panic("that's no
 
 pub fn turn_at(time: Str) -> Turn { clock.parse(time) else panic("that's not a time") }
 
-const water = List.filled_by(lake.square_count, i => Square(i)).filter(it => lake.is_water(it))
+pub const water = List.filled_by(lake.square_count, i => Square(i)).filter(it => lake.is_water(it))
 
-pub fn any_water(edit rng: Rng) -> Square { water[rng.below(water.size)] }
+pub fn one_of<T: Copy>(edit rng: Rng, choices: [T]) -> T { choices[rng.below(choices.size)] }
+
+pub fn any_water(edit rng: Rng) -> Square { one_of(edit rng, water) }
 
 // Each trader is given by a name, a square and baskets of fish, and has 20 cowries.
 pub fn town_of(traders: [(Str, Str, Baskets)]) -> Town {
@@ -48,6 +51,12 @@ pub fn new_town(names: [Text]) -> Town {
 
 pub fn trader(model: Model, label: Str, fish: Baskets = 0, cowries: Cowries = 2000) -> Hull {
   Hull { kind: :trader, square: at(label), cargo: Cargo { fish }, cowries, model }
+}
+
+// A trader in any canoe, with any load of fish that it can carry.
+pub fn any_trader(edit rng: Rng, square: Square, cowries: Cowries = 2000) -> Hull {
+  model = one_of(edit rng, Model.all)
+  trader(model, lake.label(square), rng.below(limit_of(model) / 10 + 1), cowries)
 }
 
 // Ann has this canoe, and the others are as in `town_of`.

@@ -8,7 +8,7 @@ import ./canoes { Model }
 import ./clock
 import ./days
 import ./goods { Good }
-import ./helpers { heard_by }
+import ./helpers { heard_by, one_of }
 import ./lake
 import ./news { News }
 import ./protocol
@@ -17,8 +17,6 @@ import ./town { Town }
 // ## Commands
 
 pub const traders: List<Text> = ["ann", "bob", "cy", "di", "ed"]
-
-pub fn one_of(edit rng: Rng, words: [Text]) -> Text { words[rng.below(words.size)] }
 
 pub fn random_command(town: Town, edit rng: Rng) -> Text {
   trader = one_of(edit rng, traders)

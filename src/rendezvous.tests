@@ -1,9 +1,7 @@
 import random { Rng }
-import ./canoes { Model }
-import ./goods { Cargo }
-import ./helpers { at, fleet_of }
+import ./helpers { any_trader, any_water, at, fleet_of }
 import ./hulls { Hull }
-import ./plain_measures { limit_of, pace_of, pace_when_full }
+import ./plain_measures { pace_of, pace_when_full }
 import ./routes
 
 fn plan(fleet: Fleet, earliest: Turn = 0, spare: Turn = 0) -> Text {
@@ -88,18 +86,15 @@ fn plain_find(fleet: Fleet, earliest: Turn, spare: Turn) -> Appointment? {
 
 // Partway through a day on which ann and bob have each promised to meet others, often.
 fn random_fleet(edit rng: Rng) -> Fleet {
-  water = List.filled_by(198, square => square).filter(square => lake.is_water(square))
   var fleet = Fleet()
   for name in ["ann", "bob", "cy", "di"] {
-    square = water[rng.below(water.size)]
-    model = Model.all[rng.below(4)]
-    cargo = Cargo { fish: rng.below(limit_of(model) / 10 + 1) }
-    fleet.launch(name, Hull { kind: :trader, square, cargo, model })
+    square = any_water(edit rng)
+    fleet.launch(name, any_trader(edit rng, square))
   }
 
   for _ in 0..rng.below(40) {
     (host, guest) = if rng.below(2) == 0 { ("ann", "cy") } else { ("bob", "di") }
-    wanted = Appointment { square: water[rng.below(water.size)], start: rng.below(139) }
+    wanted = Appointment { square: any_water(edit rng), start: rng.below(139) }
     if fleet.can_meet(host, guest, wanted) { fleet.book(host, guest, wanted) }
   }
 

@@ -1,4 +1,4 @@
-import ./helpers { at }
+import ./helpers { at, water }
 
 test "a load slows a canoe in still water" {
   expect Pace.all.map(pace => turns(pace, at("C10"), at("A8"))) == [1, 2, 2, 4]
@@ -17,7 +17,6 @@ test "hyacinth slows a canoe, and reeds stop it" {
 
 test "paddling reaches any water from any other in the charted time" {
   pace = each(Pace.all)
-  water = List.filled_by(square_count, i => Square(i)).filter(square => lake.is_water(square))
   for from in water {
     for to in water {
       expect (turns(pace, from, to) == 0) == (from == to)

@@ -1,8 +1,8 @@
 import random { Rng }
 import ./appointments
 import ./audit { Auditor }
-import ./helpers { square_of }
-import ./random_play { one_of, random_command, rich_command, traders }
+import ./helpers { one_of, square_of }
+import ./random_play { random_command, rich_command, traders }
 
 fn State.play_without_anyone(edit self, turns: Int) {
   for _ in 0..turns { @play_turn(Set()) }

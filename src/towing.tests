@@ -1,14 +1,14 @@
 import random { Rng }
 import ./appointments { Appointment }
 import ./audit_moves { can_stay_alongside, moves_toward }
-import ./canoes { Model }
 import ./clock
 import ./helpers {
-  any_water, at, heard_by, new_town, plant_meeting, play, reply, say, square_of, town_of, trader,
+  any_trader, any_water, at, heard_by, new_town, one_of, plant_meeting, play, reply, say, square_of,
+  town_of, trader,
 }
 import ./news { News }
 import ./paddling
-import ./random_play { one_of, play_at_random, random_command, traders }
+import ./random_play { play_at_random, random_command, traders }
 import ./views
 
 fn dugout(label: Str, fish: Int = 0) -> Hull { trader(:dugout, label, fish, 60) }
@@ -229,11 +229,8 @@ test "a tow carries on after the night" {
 fn random_line(edit rng: Rng) -> Town {
   var town = town_of([]), square = any_water(edit rng)
   for name in ["ann", "bob", "cy"] {
-    model = Model.all[rng.below(4)]
-    fish = rng.below(model.full_load().max_kilos / 10 + 1)
-    town.fleet.launch(name, trader(model, lake.label(square), fish))
-    sides = lake.water_beside(square)
-    square = sides[rng.below(sides.size)]
+    town.fleet.launch(name, any_trader(edit rng, square))
+    square = one_of(edit rng, lake.water_beside(square))
   }
 
   say(edit town, ["bob: tie ann", "cy: tie bob"])
@@ -291,9 +288,8 @@ fn random_raft(edit rng: Rng) -> Town {
   berths = lake.water_beside(center) + [center, center, center]
   var town = town_of([])
   for name in traders {
-    model = Model.all[rng.below(4)]
-    fish = rng.below(model.full_load().max_kilos / 10 + 1)
-    town.fleet.launch(name, trader(model, lake.label(berths[rng.below(berths.size)]), fish))
+    berth = one_of(edit rng, berths)
+    town.fleet.launch(name, any_trader(edit rng, berth))
   }
 
   for _ in 0..4 {

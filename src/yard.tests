@@ -4,12 +4,12 @@ import ./audit { audit_town }
 import ./audit_refits { refit_refusal }
 import ./clock
 import ./helpers {
-  heard_by, plant_meeting, plant_proposal, play, reply, say, square_of, town_with_ann, trader,
+  any_trader, at, heard_by, one_of, plant_meeting, plant_proposal, play, reply, say, square_of,
+  town_with_ann, trader,
 }
 import ./hulls { Hull }
 import ./lake
-import ./plain_measures { limit_of }
-import ./random_play { one_of, traders }
+import ./random_play { traders }
 import ./views
 
 // The reply to ann's refit, or why it's refused, in which case nothing may change.
@@ -145,9 +145,8 @@ test "travel between two meetings is planned for the new canoe's full load" {
 
 // Ann is near the yard with any canoe, load and purse, and a crowded morning that may have begun.
 fn random_morning(edit rng: Rng) -> Town {
-  model = Model.all[rng.below(4)]
-  label = one_of(edit rng, ["F1", "G2", "H1", "H2"])
-  canoe = trader(model, label, rng.below(limit_of(model) / 10 + 1), rng.below(2500))
+  (berth, cowries) = (one_of(edit rng, ["F1", "G2", "H1", "H2"]), rng.below(2500))
+  canoe = any_trader(edit rng, at(berth), cowries)
   var town = town_with_ann(canoe)
   for guest in traders[1..] {
     square = if rng.below(4) == 0 { canoe.square } else { rng.below(lake.square_count) }
