@@ -2,7 +2,7 @@
 // bought it or run out of time, and then go home.
 import random { Rng }
 import ./chains
-import ./clock { Turn }
+import ./clock
 import ./goods { Good }
 import ./hulls { Hull }
 import ./lake { Landing }

@@ -1,25 +1,15 @@
 #!/usr/bin/env python3
 """Plays a day on the built server with a full lake, then kills it and checks what was kept."""
 import asyncio
-import os
 import re
 import time
 
-PORT = int(os.environ["PORT"])
-NAMES = [f"x{a}{b}" for a in "abcdefghij" for b in "abcdefghij"]
-
-
-async def start_server():
-    server = await asyncio.create_subprocess_exec(
-        os.environ["PROGRAM"], "--listen", f"127.0.0.1:{PORT}", "--turn", "100ms",
-        stdout=asyncio.subprocess.PIPE)
-    assert (await server.stdout.readline()).startswith(b"listening")
-    return server
+from harness import ADDRESS, NAMES, running_server
 
 
 class Client:
     async def open(self, first_line):
-        self.reader, self.writer = await asyncio.open_connection("127.0.0.1", PORT, limit=1 << 24)
+        self.reader, self.writer = await asyncio.open_connection(*ADDRESS, limit=1 << 24)
         self.send(first_line)
         return self
 
@@ -44,8 +34,7 @@ async def trade_until_dusk(client, position):
 
 
 async def play():
-    server = await start_server()
-    try:
+    with running_server(turn="100ms"):
         clients = [await Client().open(f"join {name}") for name in NAMES]
         welcomes = [await client.read_through("how to play.\n") for client in clients]
         await (await Client().open("join latecomer")).read_through("! The lake is full.")
@@ -66,19 +55,13 @@ async def play():
         clients[1].send("x" * 300)
         await clients[1].read_through("! That line is too long.")
 
-        server.kill()
-        await server.wait()
-        server = await start_server()
+    with running_server(turn="100ms") as server:
         client = await Client().open(resumes[0])
         client.send("report 1")
         await client.read_through(summaries[0])
 
         server.terminate()
-        assert await server.wait() == 0
-    finally:
-        if server.returncode is None:
-            server.kill()
-            await server.wait()
+        assert await asyncio.to_thread(server.wait) == 0
 
 
 asyncio.run(asyncio.wait_for(play(), 180))

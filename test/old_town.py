@@ -5,11 +5,10 @@ Ann is afloat with cargo, an offer and a meeting, and cy's canoe has left the la
 """
 import os
 import socket
-import subprocess
 import zipfile
 from pathlib import Path
 
-PORT = int(os.environ["PORT"])
+from harness import ADDRESS, running_server
 
 RESUME_ANN = "resume ann 3b25c936c14fe8a51a07b9b2c1034393"
 RESUME_CY = "resume cy 1c4c8cc8c3b16a7d67bb87707048bb54"
@@ -37,7 +36,7 @@ Missed connections: 1
 
 
 def visit(resume):
-    with socket.create_connection(("127.0.0.1", PORT), timeout=60) as connection:
+    with socket.create_connection(ADDRESS, timeout=60) as connection:
         connection.sendall(f"{resume}\nreport\nquit\n".encode())
         return connection.makefile().read()
 
@@ -47,14 +46,7 @@ zipfile.ZipFile(Path(__file__).parent / "towns/before_the_yard.zip").extractall(
 
 # The second start reads what this build wrote over the old data.
 for start, seen_by_ann in enumerate([ANN, ANN.replace("acadja.", "acadja, cy.")]):
-    server = subprocess.Popen(
-        [os.environ["PROGRAM"], "--listen", f"127.0.0.1:{PORT}", "--turn", "1h"],
-        stdout=subprocess.PIPE)
-    try:
-        assert server.stdout.readline().startswith(b"listening")
+    with running_server(turn="1h"):
         for resume, look in [(RESUME_ANN, seen_by_ann), (RESUME_CY, CY)]:
             seen = visit(resume)
             assert look in seen and seen.endswith(f"{REPORT}Goodbye.\n"), (start, seen)
-    finally:
-        server.kill()
-        server.wait()
