@@ -58,6 +58,9 @@ fn plan_turn(town: Town) -> Map<Text, Square> {
 
   var wishes = Map<Text, Square>()
   for name, _ in town.fleet.hulls { wishes[name] = next_square(town, name) }
+
+  // The plan is fair before any tow, and towing keeps it so.
+  prove is_fair_plan(town, wishes)
   towing.take_in_tow(town, edit wishes)
   wishes
 }
