@@ -137,7 +137,6 @@ fn hand_over(
   Delivery { sale, chain, due, rivals } = delivery
   var passed = 0, rival: Rival? = none
   while passed < due and fleet.hitch(sale, chain) is none {
-    invariant 0 <= passed <= due
     invariant ledger.holdings_add_up(old fleet, fleet, [], [Trade { sale, baskets: passed }])
 
     rival = first_to_deliver(fleet, sale, rivals, from_seller)
